@@ -1,0 +1,88 @@
+// Whose feet are up, and what a key does to them. Time is counted in ticks, 120 to the second.
+import ./side { Both, Side }
+
+// Presses this close together are simultaneous. A keyboard reports its keys one at a time, so
+// without some slack its wiring would settle every tie.
+pub const tie_ticks = 4
+pub const shortest_lift = 10
+pub const longest_lift = 144
+pub const stamp_ticks = 40
+pub const helpless_ticks = 130
+
+pub type Stance =
+  | planted
+  | tensing  // The key is down, and the rival still has time to tie.
+  | lifted
+  | stamping
+  | helpless  // The key was held too long.
+  | jammed    // The press was a tie, and the key has to be let go.
+
+pub type Age = Int where 0 <= it <= longest_lift
+
+// All of one player's feet, which move as one. `age` is how long they've been in this stance.
+pub data Foot { stance: Stance = :planted, age: Age = 0 }
+
+pub fn Foot.is_up(self) -> Bool { @stance == :lifted }
+
+pub fn Foot.has_just(self, stance: Stance) -> Bool { @stance == stance and @age == 0 }
+
+fn Foot.wants_to_lift(self, is_held: Bool) -> Bool {
+  @stance == :tensing or (@stance == :planted and is_held)
+}
+
+fn Foot.next_stance(self, is_held: Bool, is_pinned: Bool, is_tied: Bool) -> Stance {
+  if is_tied { return :jammed }
+  match @stance {
+    :planted if is_held and not is_pinned => :tensing
+    :tensing if @age + 1 >= tie_ticks => :lifted
+    :lifted if not is_held and @age >= shortest_lift => :stamping
+    :lifted if @age == longest_lift => :helpless
+    :stamping if @age >= stamp_ticks => :planted
+    :helpless if @age >= helpless_ticks => :planted
+    :jammed if not is_held => :planted
+    else => @stance
+  }
+}
+
+fn Foot.next(self, is_held: Bool, is_pinned: Bool, is_tied: Bool) -> Foot {
+  stance = @next_stance(is_held, is_pinned, is_tied)
+  Foot { stance, age: if stance == @stance { min(@age + 1, longest_lift) } else { 0 } }
+}
+
+pub type Feet { pub readonly left: Foot, pub readonly right: Foot }
+  // No commuter ever has both feet in the air, or even one in the air and the other about to be.
+  claim not (@left.stance is :lifted | :tensing and @right.stance is :lifted | :tensing)
+
+pub fn Feet.new() -> Feet { Feet { left: Foot {}, right: Foot {} } }
+
+pub fn Feet.of(self, side: Side) -> Foot {
+  if side == :left { @left } else { @right }
+}
+
+pub fn Feet.is_pinned(self, side: Side) -> Bool { @of(side.rival()).is_up() }
+
+// The feet one tick later. Both sides are worked out from the same old state, so neither is first.
+pub fn Feet.next(self, keys: Both<Bool>) -> Feet {
+  claim every side: Side {
+    if @is_pinned(side) { not result.of(side).is_up() }
+  }
+
+  is_tied = @left.wants_to_lift(keys.left) and @right.wants_to_lift(keys.right)
+  Feet {
+    left: @left.next(keys.left, @right.is_up(), is_tied),
+    right: @right.next(keys.right, @left.is_up(), is_tied),
+  }
+}
+
+// A player's feet coming down on purpose, after `lift` ticks in the air.
+pub data Stamp { side: Side, lift: Age }
+
+// The stamp that these keys cause in the coming tick, if any.
+pub fn Feet.stamp(self, keys: Both<Bool>) -> Stamp? {
+  // Only letting go is a stamp, so feet that drop in a teeter knock nothing.
+  claim if result is some(stamp) { @of(stamp.side).is_up() and not keys.of(stamp.side) }
+
+  side: Side = if @left.is_up() { :left } else { :right }
+  if not @next(keys).of(side).has_just(:stamping) { return none }
+  Stamp { side, lift: @of(side).age }
+}
