@@ -1,0 +1,87 @@
+// Lays out a crowd from a seed. Only the right half of each step is chosen, and Row mirrors it.
+import random { Rng }
+import ./row { Kind, Row, Thing }
+import ./stairs { Step, concourse, pixel, wall }
+
+pub type Seed = Int where 1 <= it <= 9999, "Choose a crowd from 1 to 9999."
+
+// How far each shoe is from the middle of its commuter. They all face up the stairs, so their left
+// is ours.
+pub const stride = 18 * pixel
+
+// The coin fits through any gap with room to rattle.
+const least_gap = 13 * pixel
+
+// On the first step, one toe of each side is this far from the coin's path.
+const face_off_gap = 10 * pixel
+
+type Piece = commuter | luggage(Kind)
+
+fn Piece.half_width(self) -> Int {
+  match self {
+    :commuter => stride + Kind.shoe(:right).half_width()
+    :luggage(kind) => kind.half_width()
+  }
+}
+
+fn Piece.things(self, x: Int) -> List<Thing> {
+  match self {
+    :commuter => [
+      Thing { kind: :shoe(:left), x: x - stride },
+      Thing { kind: :shoe(:right), x: x + stride },
+    ]
+    :luggage(kind) => [Thing { kind, x }]
+  }
+}
+
+// Spreads the pieces between `start` and the wall, sharing out the spare room at random.
+fn spread(pieces: [Piece], start: Int, edit rng: Rng) -> List<Thing> {
+  spare = wall - start - pieces.sum(piece => 2 * piece.half_width() + least_gap)
+  shifts = List.filled_by(pieces.size, _ => rng.below(spare / pixel + 1) * pixel).sorted()
+  var things = List<Thing>(), edge = start
+  for i, piece in pieces {
+    things.append(piece.things(edge + shifts[i] + piece.half_width()))
+    edge += 2 * piece.half_width() + least_gap
+  }
+
+  things
+}
+
+// Packs as many commuters as fit between `start` and the wall, and perhaps a suitcase.
+fn fill(start: Int, edit rng: Rng) -> List<Thing> {
+  var pieces = List<Piece>(), room = wall - start
+  if rng.below(3) > 0 {
+    luggage = Piece.luggage(if rng.below(2) == 0 { :briefcase } else { :trolley })
+    room -= 2 * luggage.half_width() + least_gap
+    pieces.push(luggage)
+  }
+
+  pieces.grow_by(room / (2 * Piece.commuter.half_width() + least_gap), :commuter)
+  rng.shuffle(edit pieces)
+  spread(pieces, start, edit rng)
+}
+
+fn right_half(step: Step, edit rng: Rng) -> List<Thing> {
+  half_width = Piece.commuter.half_width()
+  if step == 0 or step == concourse { return [] }
+  if step == 1 {
+    x = face_off_gap + half_width
+    return Piece.commuter.things(x) + fill(x + half_width + least_gap, edit rng)
+  }
+
+  // On every other step, somebody straddles the middle.
+  if step % 2 == 0 {
+    return [Thing { kind: :shoe(:right), x: stride }] + fill(half_width + least_gap, edit rng)
+  }
+
+  fill((least_gap + pixel) / 2, edit rng)
+}
+
+// There's one row for each step.
+pub type Crowd = List<Row> where it.size == concourse + 1
+
+// The crowd that a match's coin falls through, where the first coin is number 0.
+pub fn gather(seed: Seed, coin_number: Int) -> Crowd {
+  var rng = random.stream(seed, coin_number)
+  List.filled_by(concourse + 1, step => Row(right_half(step, edit rng)))
+}
