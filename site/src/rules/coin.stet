@@ -1,0 +1,180 @@
+// How the coin falls. It belongs to one step at a time: it drops onto the tread, rolls along it,
+// and leaves when it's knocked off or when it reaches the front edge.
+import ./feet { Age, Feet, Stamp }
+import ./row { Row, Thing }
+import ./side { Side }
+import ./stairs { Step, coin_radius, concourse, drain_edge, hat_edge, pixel, step_height, wall }
+
+// Speeds are in hundredths of a pixel for each tick.
+pub const gravity = 4
+const rebound_speed = 42
+const bumper_speed = 66
+const weakest_knock = 30
+const drum_speed = 100
+
+// These are upward speeds.
+const edge_hop = 60
+const knock_hop = 110
+const drum_hop = 140
+const least_bounce = 40
+
+// A stamp gains force until the feet have been up this long.
+pub const full_lift = 48
+
+// The coin reaches a step's front edge this long after it left the step above.
+pub const ticks_on_step = 190
+
+// A stamp misses a coin that's higher than a lifted shoe.
+pub const lift_height = 16 * pixel
+
+// The coin touches the wall when its middle is here.
+pub const farthest = wall - coin_radius
+
+// A bumper is a shoe that's pinned, and a knock is a shoe that stamps.
+pub type Hit = wall | tread | edge | drum | thing(Thing) | bumper(Thing) | knock(Thing)
+
+pub data Coin {
+  step: Step = 0,
+  x: Int = 0,
+  speed: Int = 0,
+  height: Int = 0,  // This is from the tread of `step` to the bottom of the coin.
+  rise: Int = 0,
+  ticks: Int = 0,    // This counts from when it left the step above.
+  hit: Hit? = none,  // This is what it hit in the latest tick.
+}
+
+pub type Outcome = hat(Side) | drain
+
+pub fn outcome_at(x: Int) -> Outcome {
+  if x.abs() < drain_edge { :drain } else if x < 0 { :hat(:left) } else { :hat(:right) }
+}
+
+// Where the coin has ended up, or none if it's still on its way.
+pub fn Coin.outcome(self) -> Outcome? {
+  if @step == concourse and @height == 0 and @x.abs() <= hat_edge { outcome_at(@x) } else { none }
+}
+
+// The direction that leads away from a thing. From dead center, that's toward the drain.
+pub fn Coin.away_from(self, thing: Thing) -> Int {
+  offset = if @x == thing.x { -thing.x } else { @x - thing.x }
+  if offset < 0 { -1 } else { 1 }
+}
+
+// The shoe that would knock the coin if this side stamped now.
+pub fn Coin.shoe_in_reach(self, row: Row, side: Side) -> Thing? {
+  if @height > lift_height or @step == concourse { none } else { row.shoe_near(side, @x) }
+}
+
+// The coin after a tick of free flight, in which it stops short at a wall or the tread.
+pub fn Coin.flown(self) -> Coin {
+  Coin {
+    ..self,
+    x: (@x + @speed).clamp(-farthest, farthest),
+    height: max(@height + @rise, 0),
+    rise: @rise - gravity,
+    ticks: @ticks + 1,
+    hit: none,
+  }
+}
+
+fn Coin.leaving_step(self, hit: Hit, speed: Int, rise: Int) -> Coin {
+  Coin { step: @step + 1, x: @x, speed, height: @height + step_height, rise, hit }
+}
+
+fn Coin.knocked(self, shoe: Thing, lift: Age) -> Coin {
+  @leaving_step(:knock(shoe), @away_from(shoe) * (weakest_knock + min(lift, full_lift)), knock_hop)
+}
+
+// Returns none if the coin passes over or under the thing, or is already on its way out of it.
+fn Coin.bounced_off(self, thing: Thing, feet: Feet, last_height: Int) -> Coin? {
+  top = thing.kind.height()
+  if @height >= top or (thing.kind is :shoe(side) and feet.of(side).is_up()) { return none }
+
+  is_bumper = thing.kind is :shoe(side) and feet.is_pinned(side)
+  hit: Hit = if is_bumper { :bumper(thing) } else { :thing(thing) }
+  away = @away_from(thing)
+  speed = away * (if is_bumper { bumper_speed } else { rebound_speed })
+  if last_height >= top {
+    return Coin { ..self, hit, speed, height: top, rise: max(-@rise / 4, least_bounce) }
+  }
+
+  if @speed * away > 0 { none } else { Coin { ..self, hit, speed } }
+}
+
+// A coin that's rolling meets the tread in every tick, and doesn't bounce.
+fn Coin.on_the_ground(self) -> Coin {
+  if @step == concourse and @x.abs() > hat_edge {
+    return Coin {
+      ..self,
+      hit: :drum,
+      speed: if @x < 0 { drum_speed } else { -drum_speed },
+      rise: drum_hop,
+    }
+  }
+
+  if @step < concourse and @ticks >= ticks_on_step { return @leaving_step(:edge, @speed, edge_hop) }
+  Coin { ..self, hit: :tread, rise: if -@rise > least_bounce { -@rise / 4 } else { 0 } }
+}
+
+// Whether a coin in this place is really up against what it's said to have hit. A shoe has to be on
+// the ground, or else stamping.
+spec fn is_real(
+  hit: Hit,
+  x: Int,
+  height: Int,
+  step: Int,
+  row: Row,
+  feet: Feet,
+  stamp: Stamp?,
+) -> Bool {
+  match hit {
+    :wall => x.abs() + coin_radius == wall
+    :tread | :edge => height == 0
+    :drum => height == 0 and step == concourse and x.abs() > hat_edge
+    :thing(thing) | :bumper(thing) => row.things.has(thing)
+      and thing.is_in_line(x)
+      and height <= thing.kind.height()
+      and not (thing.kind is :shoe(side) and feet.of(side).is_up())
+    :knock(shoe) => row.things.has(shoe)
+      and height <= lift_height
+      and stamp is some(given)
+      and shoe.can_knock(given.side, x)
+  }
+}
+
+// The coin one tick later, where `row` is what stands on its step.
+pub fn Coin.next(self, row: Row, feet: Feet, stamp: Stamp?) -> Coin {
+  // The coin turns only when it hits something, and what it hits is there to be seen.
+  claim if result.hit is none { result.speed == @speed and result.rise == @rise - gravity }
+  claim if result.hit is some(hit) {
+    is_real(
+      hit,
+      result.x,
+      result.height - (result.step - @step) * step_height,
+      @step,
+      row,
+      feet,
+      stamp,
+    )
+  }
+
+  // The stairs are level, so they never steer it, and it never jumps sideways or leaves them.
+  claim if result.hit is some(:tread | :edge) { result.speed == @speed }
+  claim result.x == (@x + @speed).clamp(-farthest, farthest)
+
+  coin = @flown()
+  if stamp is some(given) and coin.shoe_in_reach(row, given.side) is some(shoe) {
+    return coin.knocked(shoe, given.lift)
+  }
+
+  if (coin.x == farthest and @speed > 0) or (coin.x == -farthest and @speed < 0) {
+    return Coin { ..coin, hit: :wall, speed: -@speed }
+  }
+
+  if row.thing_at(coin.x) is some(thing)
+      and coin.bounced_off(thing, feet, @height) is some(bounced) {
+    return bounced
+  }
+
+  if coin.height == 0 { coin.on_the_ground() } else { coin }
+}
