@@ -1,0 +1,92 @@
+// A match: one coin after another, until a hat has enough of them.
+import ./coin { Coin, Outcome }
+import ./crowd { Crowd, Seed }
+import ./feet { Feet }
+import ./row { Row }
+import ./side { Both, Side }
+import ./stairs { first_slow_step }
+
+pub const coins_to_win = 3
+
+// The wait between one coin's landing and the next one's appearing.
+pub const rest_ticks = 240
+
+// One coin's trip down the stairs.
+pub data Fall { crowd: Crowd, feet: Feet = Feet(), coin: Coin = Coin {} }
+
+pub fn Fall.row(self) -> read Row { @crowd[@coin.step] }
+
+pub fn Fall.is_slow(self) -> Bool { @coin.step >= first_slow_step and @coin.outcome() is none }
+
+pub fn Fall.tick(edit self, keys: Both<Bool>) {
+  claim if old @coin.outcome() is not none { @coin.outcome() == old @coin.outcome() }
+
+  stamp = @feet.stamp(keys)
+  @feet = @feet.next(keys)
+  if @coin.outcome() is none { @coin = @coin.next(@row(), @feet, stamp) } else { @coin.hit = none }
+}
+
+pub type Game {
+  pub readonly seed: Seed,
+  pub readonly fall: Fall,
+  pub readonly outcomes: List<Outcome> = [],  // This has where each coin went, in order.
+  pub readonly rested: Int = 0,               // This counts the ticks since the coin landed.
+}
+  // No hat gets more coins than it takes to win, and there's never a second winner.
+  claim coins_in(@outcomes, :left) <= coins_to_win and coins_in(@outcomes, :right) <= coins_to_win
+  claim coins_in(@outcomes, :left) < coins_to_win or coins_in(@outcomes, :right) < coins_to_win
+
+fn coins_in(outcomes: [Outcome], side: Side) -> Int {
+  outcomes.count(outcome => outcome == :hat(side))
+}
+
+pub fn Game.new(seed: Seed) -> Game {
+  claim result.fall == Fall { crowd: result.fall.crowd } and result.outcomes.is_empty()
+
+  Game { seed, fall: Fall { crowd: crowd.gather(seed, 0) } }
+}
+
+pub fn Game.score(self, side: Side) -> Int { coins_in(@outcomes, side) }
+
+pub fn Game.winner(self) -> Side? {
+  if @score(:left) == coins_to_win { return :left }
+  if @score(:right) == coins_to_win { :right } else { none }
+}
+
+// Which coin is in play or has just landed, counting from 1.
+pub fn Game.coin_number(self) -> Int {
+  if @fall.coin.outcome() is none { @outcomes.size + 1 } else { @outcomes.size }
+}
+
+pub fn Game.is_over(self) -> Bool { @winner() is not none and @rested >= rest_ticks }
+
+pub fn Game.tick(edit self, keys: Both<Bool>) {
+  // A coin is counted once, as it lands, for the place where it lands.
+  spec was_in_play = old @winner() is none and old @fall.coin.outcome() is none
+  claim if was_in_play and @fall.coin.outcome() is some(outcome) {
+    @outcomes == old @outcomes + [outcome]
+  } else {
+    @outcomes == old @outcomes
+  }
+
+  // Each new coin starts as the first did, which is the start that fairness.stet proves fair.
+  claim if old @fall.coin.outcome() is not none and @fall.coin.outcome() is none {
+    @fall == Fall { crowd: @fall.crowd }
+  }
+
+  is_resting = @winner() is not none or @fall.coin.outcome() is not none
+  @fall.tick(keys)
+  if is_resting {
+    @rest()
+  } else if @fall.coin.outcome() is some(outcome) {
+    @outcomes.push(outcome)
+  }
+}
+
+fn Game.rest(edit self) {
+  @rested += 1
+  if @rested >= rest_ticks and @winner() is none {
+    @fall = Fall { crowd: crowd.gather(@seed, @outcomes.size) }
+    @rested = 0
+  }
+}

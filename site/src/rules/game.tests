@@ -1,0 +1,38 @@
+const neither = Both { left: false, right: false }
+
+// The keys for a player who's always up, and stamps whenever that would help.
+fn playing_alone(game: Game, side: Side) -> Both<Bool> {
+  coin = game.fall.coin
+  would_help =
+    coin.shoe_in_reach(game.fall.row(), side) is some(shoe) and coin.away_from(shoe) == side.sign
+  is_held = not (would_help and game.fall.feet.of(side).is_up())
+  Both { left: is_held and side == :left, right: is_held and side == :right }
+}
+
+test "an untouched coin goes down the drain, and the next has a new crowd" (seed: Seed) {
+  var game = Game(seed)
+  while game.outcomes.is_empty() { game.tick(neither) }
+  expect game.outcomes == [:drain] and game.coin_number() == 1
+  for _ in 0..rest_ticks { game.tick(neither) }
+  expect game.fall == Fall { crowd: crowd.gather(seed, 1) } and game.coin_number() == 2
+  expect game.score(:left) == 0 and game.score(:right) == 0
+}
+
+test "slow motion covers the last three steps and the drop to the hats" {
+  var game = Game(1), slow_steps = List<Int>()
+  while game.outcomes.is_empty() {
+    step = game.fall.coin.step
+    if game.fall.is_slow() and not slow_steps.has(step) { slow_steps.push(step) }
+    game.tick(neither)
+  }
+
+  expect slow_steps == [7, 8, 9, 10] and not game.fall.is_slow()
+}
+
+test "three coins win, and then no more fall" {
+  side = each(Side.left, Side.right)
+  var game = Game(12)
+  for _ in 0..20_000 { game.tick(playing_alone(game, side)) }
+  expect game.outcomes == [:hat(side), :hat(side), :hat(side)]
+  expect game.winner() == side and game.is_over()
+}
