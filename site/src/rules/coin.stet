@@ -30,12 +30,14 @@ pub const lift_height = 16 * pixel
 // The coin touches the wall when its middle is here.
 pub const farthest = wall - coin_radius
 
+pub type Place = Int where -farthest <= it <= farthest
+
 // A bumper is a shoe that's pinned, and a knock is a shoe that stamps.
 pub type Hit = wall | tread | edge | drum | thing(Thing) | bumper(Thing) | knock(Thing)
 
 pub data Coin {
   step: Step = 0,
-  x: Int = 0,
+  x: Place = 0,
   speed: Int = 0,
   height: Int = 0,  // This is from the tread of `step` to the bottom of the coin.
   rise: Int = 0,

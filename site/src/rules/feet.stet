@@ -86,3 +86,5 @@ pub fn Feet.stamp(self, keys: Both<Bool>) -> Stamp? {
   if not @next(keys).of(side).has_just(:stamping) { return none }
   Stamp { side, lift: @of(side).age }
 }
+
+pub fn Feet.swapped(self) -> Feet { Feet { left: @right, right: @left } }

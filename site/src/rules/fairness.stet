@@ -1,0 +1,87 @@
+// The proof that the game favors neither side. Nothing here runs on the page.
+//
+// If the players trade their key presses, everything happens in the mirror. So for each way that
+// Left can win a coin from a crowd, there's exactly one way that Right can.
+import ./coin { Coin, Hit, Outcome }
+import ./crowd { Crowd }
+import ./feet { Feet, Stamp }
+import ./game { Fall }
+import ./side { Both, Side }
+
+// Presses that come together lift nobody.
+pub proof fn a_tie_lifts_nobody(feet: Feet) {
+  require feet.left.stance is :planted | :tensing and feet.right.stance is :planted | :tensing
+
+  spec after = feet.next(Both { left: true, right: true })
+  claim after.left.stance == :jammed and after.right.stance == :jammed
+}
+
+fn mirrored_hit(hit: Hit) -> Hit {
+  match hit {
+    :thing(thing) => :thing(thing.mirrored())
+    :bumper(shoe) => :bumper(shoe.mirrored())
+    :knock(shoe) => :knock(shoe.mirrored())
+    else => hit
+  }
+}
+
+spec fn are_mirrored(one: Fall, other: Fall) -> Bool {
+  one.crowd == other.crowd
+    and one.feet == other.feet.swapped()
+    and one.coin.x == -other.coin.x
+    and one.coin.speed == -other.coin.speed
+    and one.coin == Coin {
+      ..other.coin,
+      x: one.coin.x,
+      speed: one.coin.speed,
+      hit: other.coin.hit.map(mirrored_hit),
+    }
+}
+
+fn after_tick(fall: Fall, keys: Both<Bool>) -> Fall {
+  var next = fall
+  next.tick(keys)
+  next
+}
+
+// This holds in any state, with any keys, including both at once.
+pub proof fn each_tick_is_fair(one: Fall, other: Fall, keys: Both<Bool>) {
+  require are_mirrored(one, other)
+  claim are_mirrored(after_tick(one, keys), after_tick(other, keys.swapped()))
+}
+
+spec fn leads_to(before: Fall, keys: Both<Bool>, after: Fall) -> Bool {
+  after_tick(before, keys) returns _ and after_tick(before, keys) == after
+}
+
+// Whether `one` is a coin's fall from the top, tick by tick, when these keys are held, and `other`
+// is its fall through the same crowd when the players trade keys.
+spec fn are_traded(crowd: Crowd, keys: [Both<Bool>], one: [Fall], other: [Fall]) -> Bool {
+  one.size == keys.size + 1
+    and other.size == keys.size + 1
+    and one[0] == Fall { crowd }
+    and other[0] == Fall { crowd }
+    and every i in 0..keys.size {
+      leads_to(one[i], keys[i], one[i + 1]) and leads_to(other[i], keys[i].swapped(), other[i + 1])
+    }
+}
+
+pub proof fn each_crowd_is_fair(
+  crowd: Crowd,
+  keys: [Both<Bool>],
+  one: [Fall],
+  other: [Fall],
+  tick: Int,
+) {
+  require are_traded(crowd, keys, one, other) and 0 <= tick <= keys.size
+  claim are_mirrored(one[tick], other[tick])
+  claim every side: Side {
+    (one[tick].coin.outcome() == Outcome.hat(side))
+      == (other[tick].coin.outcome() == Outcome.hat(side.rival()))
+  }
+
+  if tick > 0 {
+    each_crowd_is_fair(crowd, keys, one, other, tick - 1)
+    each_tick_is_fair(one[tick - 1], other[tick - 1], keys[tick - 1])
+  }
+}
