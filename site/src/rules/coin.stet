@@ -79,12 +79,26 @@ pub fn Coin.flown(self) -> Coin {
   }
 }
 
-fn Coin.leaving_step(self, hit: Hit, speed: Int, rise: Int) -> Coin {
+fn Coin.leaving_step(self, hit: Hit?, speed: Int, rise: Int) -> Coin {
   Coin { step: @step + 1, x: @x, speed, height: @height + step_height, rise, hit }
+}
+
+// A rolling coin trips on the step's edge, and one that's in the air just sails over it.
+fn Coin.over_the_edge(self) -> Coin {
+  if @height == 0 {
+    @leaving_step(:edge, @speed, edge_hop)
+  } else {
+    @leaving_step(none, @speed, @rise)
+  }
 }
 
 fn Coin.knocked(self, shoe: Thing, lift: Age) -> Coin {
   @leaving_step(:knock(shoe), @away_from(shoe) * (weakest_knock + min(lift, full_lift)), knock_hop)
+}
+
+// Its upward speed after landing. A coin that's rolling lands in every tick, and doesn't bounce.
+fn Coin.rebound(self) -> Int {
+  if -@rise > least_bounce { -@rise / 4 } else { 0 }
 }
 
 // Returns none if the coin passes over or under the thing, or is already on its way out of it.
@@ -97,13 +111,12 @@ fn Coin.bounced_off(self, thing: Thing, feet: Feet, last_height: Int) -> Coin? {
   away = @away_from(thing)
   speed = away * (if is_bumper { bumper_speed } else { rebound_speed })
   if last_height >= top {
-    return Coin { ..self, hit, speed, height: top, rise: max(-@rise / 4, least_bounce) }
+    return Coin { ..self, hit, speed, height: top, rise: @rebound() }
   }
 
   if @speed * away > 0 { none } else { Coin { ..self, hit, speed } }
 }
 
-// A coin that's rolling meets the tread in every tick, and doesn't bounce.
 fn Coin.on_the_ground(self) -> Coin {
   if @step == concourse and @x.abs() > hat_edge {
     return Coin {
@@ -114,8 +127,7 @@ fn Coin.on_the_ground(self) -> Coin {
     }
   }
 
-  if @step < concourse and @ticks >= ticks_on_step { return @leaving_step(:edge, @speed, edge_hop) }
-  Coin { ..self, hit: :tread, rise: if -@rise > least_bounce { -@rise / 4 } else { 0 } }
+  Coin { ..self, hit: :tread, rise: @rebound() }
 }
 
 // Whether a coin in this place is really up against what it's said to have hit. A shoe has to be on
@@ -164,10 +176,17 @@ pub fn Coin.next(self, row: Row, feet: Feet, stamp: Stamp?) -> Coin {
   claim if result.hit is some(:tread | :edge) { result.speed == @speed }
   claim result.x == (@x + @speed).clamp(-farthest, farthest)
 
+  // Nothing that the players do can keep it on a step past its time.
+  claim if @step < concourse {
+    result.step == @step + 1 or (result.step == @step and @ticks < result.ticks < ticks_on_step)
+  }
+
   coin = @flown()
   if stamp is some(given) and coin.shoe_in_reach(row, given.side) is some(shoe) {
     return coin.knocked(shoe, given.lift)
   }
+
+  if @step < concourse and coin.ticks >= ticks_on_step { return coin.over_the_edge() }
 
   if (coin.x == farthest and @speed > 0) or (coin.x == -farthest and @speed < 0) {
     return Coin { ..coin, hit: :wall, speed: -@speed }

@@ -40,6 +40,14 @@ test "it glances off the top of a suitcase, toward the nearer end" {
   expect coin.speed == 42 and coin.rise > 0
 }
 
+test "it falls between two heels, and doesn't bounce from one to the other forever" {
+  var coin = Coin { x: each(43..=77) * pixel, height: 5000 }
+  while coin.height > 0 {
+    coin = coin.next(a_row(), Feet(), none)
+    expect coin.step == 0
+  }
+}
+
 test "it comes back off the wall" {
   coin = Coin { x: -17000, speed: -60 }.until_hit(Feet())
   expect (coin.hit, coin.x, coin.speed) == (some(Hit.wall), -18300, 60)
