@@ -18,6 +18,13 @@ pub fn Fall.row(self) -> read Row { @crowd[@coin.step] }
 
 pub fn Fall.is_slow(self) -> Bool { @coin.step >= first_slow_step and @coin.outcome() is none }
 
+// Whose hat the coin would be knocked toward if this side stamped now, or none if it's out of
+// reach.
+pub fn Fall.aim(self, side: Side) -> Side? {
+  shoe = try @coin.shoe_in_reach(@row(), side)
+  if @coin.away_from(shoe) < 0 { :left } else { :right }
+}
+
 pub fn Fall.tick(edit self, keys: Both<Bool>) {
   claim if old @coin.outcome() is not none { @coin.outcome() == old @coin.outcome() }
 

@@ -2,10 +2,7 @@ const neither = Both { left: false, right: false }
 
 // The keys for a player who's always up, and stamps whenever that would help.
 fn playing_alone(game: Game, side: Side) -> Both<Bool> {
-  coin = game.fall.coin
-  would_help =
-    coin.shoe_in_reach(game.fall.row(), side) is some(shoe) and coin.away_from(shoe) == side.sign
-  is_held = not (would_help and game.fall.feet.of(side).is_up())
+  is_held = not (game.fall.aim(side) == side and game.fall.feet.of(side).is_up())
   Both { left: is_held and side == :left, right: is_held and side == :right }
 }
 
