@@ -4,7 +4,7 @@
 pub const pixel = 100
 
 pub const wall = 188 * pixel
-pub const step_height = 50 * pixel
+pub const step_height = 58 * pixel
 pub const coin_radius = 5 * pixel
 
 // Step 0 is the top landing and the last is the concourse. The crowd stands on those between.

@@ -1,0 +1,38 @@
+// Draws the coin.
+import ../rules/coin { Coin }
+import ../rules/stairs { coin_radius, pixel }
+import ./concourse { hat_x }
+import ./layout { coin_bottom, screen_x }
+import ./picture { Picture, middle }
+
+const radius = coin_radius / pixel
+
+// How wide the coin looks at each stage of a spin.
+const spin = [5, 5, 4, 3, 2, 3, 4, 5]
+
+// Draws a coin around `x` and `y`, where `turn` is how far it has spun.
+pub fn draw_face(edit picture: Picture, x: Int, y: Int, turn: Int = 0) {
+  half_width = spin[turn % spin.size]
+  picture.oval(x, y, half_width + 1, radius + 1, :ink)
+  picture.oval(x, y, half_width, radius, :gold)
+  picture.fill(x - half_width + 1, y - 2, 1, 3, :cream)
+  if half_width > 2 { picture.fill(x, y - 2, 1, 4, :tan) }
+}
+
+pub fn draw_coin(edit picture: Picture, coin: Coin, ticks: Int) {
+  draw_face(edit picture, screen_x(coin.x), coin_bottom(coin) - radius, turn: ticks / 5)
+}
+
+// Once it has landed, the coin slides off any brim and sinks out of sight.
+pub fn draw_sinking(edit picture: Picture, coin: Coin, ticks: Int) {
+  (goal, room) = if coin.outcome() is some(:hat(side)) { (hat_x(side), 28) } else { (middle, 16) }
+  start = screen_x(coin.x)
+  x = start + (start.clamp(goal - room, goal + room) - start).clamp(-2 * ticks, 2 * ticks)
+  rim = coin_bottom(coin) + 3
+  var sunk = Picture { scroll: picture.scroll }
+  draw_face(edit sunk, x, coin_bottom(coin) - radius + ticks / 2, turn: ticks / 3)
+  for block in sunk.blocks {
+    top = block.y + picture.scroll
+    picture.fill(block.x, top, block.width, min(block.height, rim - top), block.color)
+  }
+}
