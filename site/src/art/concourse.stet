@@ -14,7 +14,7 @@ const crown_half_width = hat_half_width - 12
 pub fn hat_x(side: Side) -> Int { screen_x(side.sign * (drain_edge + hat_edge) / 2) }
 
 pub fn draw_concourse(edit picture: Picture) {
-  if not picture.shows(brim - tread_back, brim + 60) { return }
+  if not picture.shows(brim - 44, brim + 60) { return }
   picture.fill(0, brim - tread_back, screen_width, 70, :stone)
   for line, y in [brim + 4, brim + 20, brim + 39] {
     picture.fill(0, y, screen_width, 1, :dusk)
@@ -23,9 +23,17 @@ pub fn draw_concourse(edit picture: Picture) {
 
   draw_drain(edit picture)
   for side in Side.all {
+    draw_sign(edit picture, side)
     draw_drum(edit picture, side)
     draw_hat(edit picture, side)
   }
+}
+
+fn draw_sign(edit picture: Picture, side: Side) {
+  x = middle + side.sign * 140
+  picture.panel(x - 32, brim - 41, 64, 17, :cream)
+  picture.fill(x - 29, brim - 38, 58, 11, color.of_side(side))
+  font.write(edit picture, "Keep {side.label}", x, brim - 35, :ink)
 }
 
 fn draw_drain(edit picture: Picture) {

@@ -4,11 +4,13 @@ import ./concourse { draw_concourse }
 import ./money
 import ./picture { Picture }
 import ./station
+import ./throng
 
 pub fn draw(play: Play) -> Picture {
   var picture = Picture { scroll: play.scroll() }
   station.draw_stairs(edit picture)
   draw_concourse(edit picture)
+  throng.draw_crowd(edit picture, play.game.fall, play.ticks)
   station.draw_walls(edit picture)
   coin = play.game.fall.coin
   if coin.outcome() is none {

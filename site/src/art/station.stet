@@ -1,5 +1,7 @@
 // The scenery: the platform at the top, and the stairs.
-import ../rules/stairs { concourse, wall }
+import ../rules/side { Side }
+import ../rules/stairs { concourse, drain_edge, pixel, wall }
+import ./color
 import ./font
 import ./layout { ground, screen_x, step_pixels }
 import ./picture { Picture, middle, screen_width }
@@ -8,22 +10,34 @@ import ./picture { Picture, middle, screen_width }
 pub const tread_back = 10
 const tread_front = 4
 
+const riser_height = step_pixels - tread_back - tread_front
+
 pub fn draw_stairs(edit picture: Picture) {
-  if picture.shows(0, ground(0)) { draw_platform(edit picture) }
   for step in 0..concourse {
     if picture.shows(ground(step) - tread_back, ground(step + 1)) { draw_step(edit picture, step) }
   }
+
+  if picture.shows(0, ground(0)) { draw_platform(edit picture) }
 }
 
-// A tread, and the tiled riser below it.
+// A tread, and the riser below it.
 fn draw_step(edit picture: Picture, step: Int) {
   edge = ground(step) + tread_front
   picture.fill(0, ground(step) - tread_back, screen_width, tread_back + tread_front, :stone)
-  picture.fill(0, edge, screen_width, step_pixels - tread_back - tread_front, :dusk)
+  picture.fill(0, edge, screen_width, riser_height, :dusk)
   picture.fill(0, edge, screen_width, 1, :cream)
   picture.fill(0, edge + 1, screen_width, 2, :stone)
   picture.fill(0, edge + 3, screen_width, 3, :ink)
-  for x in (step % 2) * 26..screen_width by 52 { picture.fill(x, edge + 6, 1, 38, :ink) }
+  for x in (step % 2) * 26..screen_width by 52 {
+    picture.fill(x, edge + 6, 1, riser_height - 6, :ink)
+  }
+
+  // The safety strip shows whose hat is below, and has a gap above the drain.
+  for side in Side.all {
+    for x in drain_edge + 4 * pixel..wall by 12 * pixel {
+      picture.fill(screen_x(side.sign * x) - 4, edge + 1, 8, 2, color.of_side(side))
+    }
+  }
 }
 
 // The walls are drawn after the crowd, so that a knee that sticks out goes behind them.
@@ -65,7 +79,7 @@ fn draw_platform(edit picture: Picture) {
 }
 
 fn draw_window(edit picture: Picture, x: Int, number: Int) {
-  picture.panel(x, 39, 46, 29, :dusk)
+  picture.panel(x, 39, 46, 29, :tan)
   for seat in 0..3 {
     head_x = x + 9 + seat * 14
     head_y = 51 + (number * 2 + seat * 3) % 5

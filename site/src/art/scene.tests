@@ -1,0 +1,67 @@
+import ../rules/coin { Coin, Hit }
+import ../rules/side { Both, Side }
+import ./color { Color }
+import ./layout { coin_bottom, ground, screen_x }
+import ./pixels { color_at }
+
+const neither = Both { left: false, right: false }
+
+fn after_holding(side: Side, ticks: Int) -> Play {
+  var play = Play(1, Both { left: none, right: none })
+  for _ in 0..ticks {
+    play.tick(Both { left: side == :left, right: side == :right })
+  }
+
+  play
+}
+
+test "holding a key draws all of that side's shoes in the air, and the rival's on the ground" {
+  side = each(Side.left, Side.right)
+  play = after_holding(side, 30)
+  picture = draw(play)
+  for step in 1..=2 {
+    for thing in play.game.fall.crowd[step].things {
+      :shoe(owner) = thing.kind else continue
+      heel = screen_x(thing.x) - owner.sign * 8
+      on_ground = color_at(picture, heel, ground(step) - 4)
+      expect (on_ground == color.of_side(owner)) == (owner != side)
+      if owner == side {
+        expect color_at(picture, heel, ground(step) - 20) == color.of_side(side)
+      }
+    }
+  }
+}
+
+// A pixel of whatever the coin has hit, and the color that it should be. Treads don't steer it.
+fn evidence(coin: Coin, step: Int) -> (Int, Int, Color)? {
+  match try coin.hit {
+    :tread | :edge => none
+    :wall => (screen_x(coin.x) + (if coin.x < 0 { -14 } else { 16 }), coin_bottom(coin) - 5, :tan)
+    :drum => (
+      screen_x(if coin.x < 0 { -15300 } else { 15300 }),
+      ground(step) + 15,
+      if coin.x < 0 { :red } else { :blue },
+    )
+    :thing(thing) | :bumper(thing) | :knock(thing) => match thing.kind {
+      :shoe(side) =>
+        (screen_x(thing.x) - coin.away_from(thing) * 8, ground(step) - 4, color.of_side(side))
+      :briefcase => (screen_x(thing.x) - coin.away_from(thing) * 4, ground(step) - 5, :tan)
+      :trolley => (screen_x(thing.x) - coin.away_from(thing) * 4, ground(step) - 5, :cream)
+    }
+  }
+}
+
+test "whenever the coin is steered, the frame shows what it hit" {
+  var play = Play(each(1..=3), Both { left: :tourist, right: :commuter }), turns = 0
+  while play.game.outcomes.size < 3 {
+    before = copy play.game.fall.coin
+    play.tick(neither)
+    coin = play.game.fall.coin
+    if coin.speed == before.speed or coin.step == 0 { continue }
+    (x, y, expected) = evidence(coin, before.step) else panic("the coin turned by itself")
+    expect color_at(draw(play), x, y - play.scroll()) == expected
+    turns += 1
+  }
+
+  expect turns > 30
+}

@@ -1,0 +1,88 @@
+// Draws the crowd. Its shoes and suitcases come from the same list that the coin bounces off.
+import math { tau }
+import ../rules/coin { lift_height }
+import ../rules/crowd { stride }
+import ../rules/feet { Feet, Foot, helpless_ticks, longest_lift }
+import ../rules/game { Fall }
+import ../rules/row { Thing }
+import ../rules/side { Side }
+import ../rules/stairs { pixel }
+import ./color
+import ./layout { ground, screen_x, step_pixels }
+import ./legs { Outfit, Pose }
+import ./picture { Picture }
+import ./wardrobe
+
+// The crowd starts to wobble when feet have been up this long, as a warning.
+pub const wobble_age = longest_lift - 54
+
+pub fn draw_crowd(edit picture: Picture, fall: Fall, ticks: Int) {
+  raised = Side.all.first_where(side => fall.feet.of(side).is_up())
+  wobble = max(unsteadiness(fall.feet.left), unsteadiness(fall.feet.right))
+  for step, row in fall.crowd {
+    y = ground(step)
+    if not picture.shows(y - step_pixels, y + 4) { continue }
+    left_shoes = row.things.filter(thing => thing.kind == :shoe(:left))
+    for i, shoe in left_shoes {
+      x = screen_x(shoe.x + stride)
+      pose = Pose { x, ground: y, raised, sway: sway(wobble, ticks, taste(x, y)) }
+
+      // No two commuters on a step are dressed alike.
+      outfit = Outfit.all[(taste(screen_x(left_shoes[0].x), y) + 3 * i) % Outfit.all.size]
+      legs.draw_commuter(edit picture, outfit, pose)
+    }
+
+    // These come after the legs, so that nothing can hide them.
+    for thing in row.things { draw_thing(edit picture, thing, y, fall.feet) }
+  }
+}
+
+// A number for the commuter at this place, which picks their clothes. The crowd's places are
+// mirrored, and this stops it from looking so.
+fn taste(x: Int, y: Int) -> Int {
+  mixed = (x * 7919 + y * 104729) % 65521
+  mixed * mixed % 65521
+}
+
+// How many pixels this foot makes the crowd sway.
+fn unsteadiness(foot: Foot) -> Int {
+  match foot.stance {
+    :lifted if foot.age >= wobble_age => 2 + (foot.age - wobble_age) / 12
+    :helpless => 10 * (helpless_ticks - foot.age) / helpless_ticks
+    else => 0
+  }
+}
+
+// A crowd that wobbles does so together. Otherwise each commuter fidgets alone.
+fn sway(wobble: Int, ticks: Int, offset: Int) -> Int {
+  turns = if wobble > 0 { F64(ticks) / 36.0 } else { F64(ticks + offset) / 300.0 }
+  (F64(max(wobble, 1)) * (turns * tau).sin()).round().to_int_clamped(-10, 10)
+}
+
+fn draw_thing(edit picture: Picture, thing: Thing, y: Int, feet: Feet) {
+  x = screen_x(thing.x)
+  half_width = thing.kind.half_width() / pixel
+  picture.fill(x - half_width, y - 1, 2 * half_width, 3, :dusk)
+  match thing.kind {
+    :briefcase => picture.stand(wardrobe.briefcase, x, y, tint: :tan)
+    :trolley => picture.stand(wardrobe.trolley, x, y, tint: :cream)
+    :shoe(side) => draw_shoe(edit picture, side, x, y, feet)
+  }
+}
+
+fn draw_shoe(edit picture: Picture, side: Side, x: Int, y: Int, feet: Feet) {
+  // A pinned shoe lights up, as a bumper does in pinball.
+  if feet.is_pinned(side) {
+    picture.fill(x - 12, y - 10, 24, 11, :cream)
+    picture.fill(x - 11, y - 11, 22, 13, :cream)
+  }
+
+  style = taste(x - side.sign * stride / pixel, y) / Outfit.all.size % wardrobe.shoes.size
+  picture.stand(
+    wardrobe.shoes[style],
+    x,
+    if feet.of(side).is_up() { y - lift_height / pixel } else { y },
+    tint: color.of_side(side),
+    is_flipped: side == :left,
+  )
+}
