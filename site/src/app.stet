@@ -1,31 +1,45 @@
-import browser
-import ./art/picture { screen_height, screen_width }
-import ./art/scene
-import ./canvas
-import ./play { Play }
-import ./rules/side { Both }
+// Left Feet, Right Feet: the page, and its keyboard.
+import widgets/shortcuts { Command }
+import ./canvas { Staircase }
+import ./controls { side_of_key }
+import ./menus
+import ./session
 
-var demo = Play(1, Both { left: :commuter, right: :commuter })
+type Shortcut = pause
 
-fn animate(element: HTMLCanvasElement) {
-  pen = element.get_context("2d") else return
-  var last_frame = await Window.next_frame()
-  loop {
-    now = await Window.next_frame()
-    @demo.advance(now - last_frame, Both { left: false, right: false })
-    last_frame = now
-    canvas.paint(pen, scene.draw(@demo))
+const commands: List<Command<Shortcut>> = [
+  Command { id: :pause, label: "Pause or carry on", keys: "escape" },
+]
+
+var listener = shortcuts.Listener()
+
+fn hear_key(event: KeyEvent) {
+  if event.in_text_field or event.ctrl or event.meta or event.alt { return }
+  if side_of_key(event.key, event.code) is some(side) {
+    event.prevent_default()
+    session.press(:key(event.code), side)
+  } else if not event.repeat and @listener.press(event, commands) is some(shortcut) {
+    run(shortcut)
+  }
+}
+
+fn run(shortcut: Shortcut) {
+  match shortcut {
+    :pause => if session.phase == :paused { session.resume() } else { session.pause() }
   }
 }
 
 view Page() {
-  <main>
-    <canvas
-      width={screen_width}
-      height={screen_height}
-      role="img"
-      aria-label="A station staircase"
-      on.mount={await animate(element)}
-    ></canvas>
+  <main class="dark" on.keydown={hear_key(event)} on.keyup={session.release(:key(event.code))}>
+    <h1 class="sr-only">"Left Feet, Right Feet"</h1>
+    <div class="cabinet">
+      <Staircase/>
+      match session.phase {
+        :title => <menus.Setup/>
+        :playing => <menus.Playing/>
+        :paused => <menus.Paused/>
+        :finished => <menus.Finished/>
+      }
+    </div>
   </main>
 }

@@ -1,8 +1,132 @@
-import test_tabs { TestColor, css, open_tab, wait }
+import test_tabs { BrowserTab, TestColor, css, open_tab, wait }
+import ./art/picture { screen_width }
 
-test "the coin waits on the top landing" with test_tabs {
+with test_tabs
+
+const ready: List<Text> = ["Hold to lift", "Hold to lift"]
+const left_up: List<Text> = ["Let go to stamp", "Pinned"]
+const right_up: List<Text> = ["Pinned", "Let go to stamp"]
+
+const red = TestColor { r: 245, g: 72, b: 79, a: 255 }
+const blue = TestColor { r: 51, g: 189, b: 240, a: 255 }
+const gold = TestColor { r: 255, g: 210, b: 60, a: 255 }
+
+fn start_match(opponent: Str = "Friend") -> BrowserTab {
   tab = open_tab("/")
+  tab.click(opponent)
+  tab.type("Crowd 1–9999", "12")
+  tab.click("Drop the coin")
+  tab
+}
+
+// What the two pads say, a moment from now.
+fn advice(tab: BrowserTab, after: Duration = 150ms) -> List<Text> {
+  wait(after)
+  tab.texts(css(".advice"))
+}
+
+fn pixel(tab: BrowserTab, x: Int, y: Int) -> TestColor {
+  scale = tab.bounding_box(css("canvas")).width / F64(screen_width)
+  tab.color_at(css("canvas"), (F64(x) + 0.5) * scale, (F64(y) + 0.5) * scale)
+}
+
+test "each key lifts its own side and pins the other, until it's let go" {
+  (key, lifted) = each(("a", left_up), ("left", left_up), ("l", right_up), ("right", right_up))
+  tab = start_match()
+  expect advice(tab) == ready
+  tab.key_down(key)
+  expect advice(tab) == lifted
+  tab.key_repeat(key)
+  tab.key_up(key)
+  expect advice(tab).has("Stamp!")
+  expect advice(tab, after: 400ms) == ready
+}
+
+test "the canvas shows the coin, and a left shoe leaving the first step" {
+  tab = start_match()
+  wait(100ms)
+  expect pixel(tab, 207, 102) == gold
+  expect pixel(tab, 237, 158) == red and pixel(tab, 179, 158) == blue
+  tab.key_down("a")
   wait(200ms)
-  expect tab.color_at(css("canvas"), 3.0 * 207.5, 3.0 * 102.5)
-    == TestColor { r: 255, g: 210, b: 60, a: 255 }
+  expect pixel(tab, 237, 158) != red and pixel(tab, 237, 142) == red
+  expect pixel(tab, 179, 158) == blue
+}
+
+test "holding too long leaves you helpless, and your rival free" {
+  tab = start_match()
+  tab.key_down("a")
+  expect advice(tab, after: 1100ms) == left_up
+  expect advice(tab, after: 300ms) == ["Helpless!", "Hold to lift"]
+  tab.key_down("l")
+  expect advice(tab) == ["Helpless!", "Let go to stamp"]
+}
+
+test "pressing together lifts nobody, in either order" {
+  tab = start_match()
+  for key in each(["a", "l"], ["l", "a"]) { tab.key_down(key) }
+  expect advice(tab) == ["A tie! Press again", "A tie! Press again"]
+}
+
+test "two fingers hold the two pads, and an interrupted touch lets go" {
+  tab = start_match()
+  tab.finger_down(css(".pad.left"), 9.0, 9.0, finger: 1)
+  expect advice(tab) == left_up
+  tab.finger_down(css(".pad.right"), 9.0, 9.0, finger: 2)
+  expect advice(tab) == left_up
+  tab.finger_up(finger: 1)
+  expect advice(tab) == right_up
+  tab.cancel_touch()
+  expect advice(tab, after: 500ms) == ready
+}
+
+test "a pause stops the clock, and a key that's held through it stays held" {
+  tab = start_match()
+  tab.key_down("l")
+  wait(200ms)
+  tab.press("escape")
+  wait(1500ms)
+  expect tab.is_focused("Carry on")
+  tab.press("escape")
+  expect advice(tab) == right_up
+}
+
+test "a tap during a pause does nothing, and a finger that was down isn't left stuck" {
+  tab = start_match()
+  tab.finger_down(css(".pad.left"), 9.0, 9.0)
+  wait(200ms)
+  tab.press("escape")
+  tab.finger_up()
+  tab.press("l")
+  tab.press("escape")
+  expect advice(tab) == ["Stamp!", "Hold to lift"]
+}
+
+test "leaving the tab pauses the match, and lets go of the keys" {
+  tab = start_match()
+  tab.key_down("a")
+  wait(200ms)
+  tab.hide()
+  tab.show()
+  tab.click("Carry on")
+  expect advice(tab, after: 500ms) == ready
+}
+
+test "a match needs a crowd from 1 to 9999" {
+  tab = open_tab("/")
+  tab.type("Crowd 1–9999", each("", "0", "10000", "all"))
+  expect tab.is_disabled("Drop the coin")
+  tab.type("Crowd 1–9999", "9999")
+  tab.press("enter")
+  expect advice(tab) == ready
+}
+
+test "the computer's feet ignore the keyboard, and giving up keeps the choices" {
+  tab = start_match(opponent: "Tourist")
+  expect tab.texts(css(".pad strong")) == ["Left feet", "Tourist"]
+  tab.key_down("l")
+  expect advice(tab) == ready
+  tab.click("Pause")
+  tab.click("Give up")
+  expect tab.value("Crowd 1–9999") == "12" and tab.attribute("Tourist", "aria-pressed") == "true"
 }

@@ -1,9 +1,11 @@
-// Paints a picture on the page's canvas.
+// The canvas, and the loop that runs the game and paints each frame.
 import browser
 import ./art/color { Color }
 import ./art/picture { Picture, screen_height, screen_width }
+import ./art/scene
+import ./session
 
-pub fn paint(pen: CanvasRenderingContext2D, picture: Picture) {
+fn paint(pen: CanvasRenderingContext2D, picture: Picture) {
   var color = Color.ink
   pen.fill_style = color.css
   pen.fill_rect(0, 0, screen_width, screen_height)
@@ -15,4 +17,25 @@ pub fn paint(pen: CanvasRenderingContext2D, picture: Picture) {
 
     pen.fill_rect(block.x, block.y, block.width, block.height)
   }
+}
+
+fn animate(element: HTMLCanvasElement) {
+  pen = element.get_context("2d") else return
+  var last_frame = await Window.next_frame()
+  loop {
+    paint(pen, scene.draw(session.showing))
+    now = await Window.next_frame()
+    session.advance(now - last_frame)
+    last_frame = now
+  }
+}
+
+pub view Staircase() {
+  <canvas
+    width={screen_width}
+    height={screen_height}
+    role="img"
+    aria-label="A coin on a crowded staircase, where left shoes are red and right shoes are blue"
+    on.mount={await animate(element)}
+  ></canvas>
 }

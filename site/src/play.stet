@@ -1,5 +1,6 @@
 // A match as it's watched: the game, who's playing it, how fast it runs and where the camera is.
 import ./art/layout
+import ./controls { Controls }
 import ./rules/crowd { Seed }
 import ./rules/game { Game }
 import ./rules/robot { Robot, Skill }
@@ -36,11 +37,11 @@ pub fn Play.new(seed: Seed, skills: Both<Skill?>) -> Play {
 pub fn Play.scroll(self) -> Int { (@camera + pixel / 2) / pixel }
 
 // Runs as many ticks as fit in the time that has passed.
-pub fn Play.advance(edit self, ms: F64, keys: Both<Bool>) {
+pub fn Play.advance(edit self, ms: F64, edit controls: Controls) {
   @unspent_ms += ms.clamp(0.0, longest_frame_ms)
   while @unspent_ms >= @next_tick_ms() {
     @unspent_ms -= @next_tick_ms()
-    @tick(keys)
+    @tick(controls.for_tick())
   }
 }
 

@@ -1,0 +1,61 @@
+// What's under the canvas on each screen.
+import icons { Icon }
+import ./pads { Pad }
+import ./rules/crowd { Seed }
+import ./rules/robot { Skill }
+import ./session
+
+pub view Setup() {
+  var seed: Seed? = session.seed
+
+  <form class="deck setup" on.submit={if @seed is some(seed) { session.start(seed) }}>
+    <div class="choice" role="group" aria-labelledby="against">
+      <span id="against">"Play a friend, or the computer"</span>
+      <div>
+        <Opponent skill={none}/>
+        for skill in Skill.all { <Opponent skill={skill}/> }
+      </div>
+    </div>
+    <label class="choice">
+      "Crowd 1–9999" <input inputmode="numeric" required value={edit @seed}/>
+    </label>
+    <button class="primary" autofocus disabled={@seed is none}>"Drop the coin"</button>
+  </form>
+}
+
+view Opponent(skill: Skill?) {
+  <button
+    type="button"
+    aria-pressed={session.opponent == skill}
+    on.click={session.choose_opponent(skill)}
+  >
+    {skill?.label else "Friend"}
+  </button>
+}
+
+pub view Playing() {
+  <div class="deck pads">
+    <Pad side={:left}/>
+    <div class="tools">
+      <button class="icon" aria-label="Pause" on.click={session.pause()}>
+        <Icon name={icons.pause}/>
+      </button>
+    </div>
+    <Pad side={:right}/>
+  </div>
+}
+
+pub view Paused() {
+  <div class="deck">
+    <button class="primary" autofocus on.click={session.resume()}>"Carry on"</button>
+    <button on.click={session.quit()}>"Give up"</button>
+  </div>
+}
+
+pub view Finished() {
+  <div class="deck">
+    <button class="primary" autofocus on.click={session.start_with_new_crowd()}>"Rematch"</button>
+    <button on.click={session.start(session.seed)}>"Replay crowd {session.seed}"</button>
+    <button on.click={session.quit()}>"Change players"</button>
+  </div>
+}

@@ -1,0 +1,71 @@
+// The page's state: which screen it's on, the match that it's showing, and what's being held.
+import ./controls { Controls, Grip }
+import ./play { Play }
+import ./rules/crowd { Seed }
+import ./rules/robot { Skill }
+import ./rules/side { Both, Side }
+
+pub type Phase = title | playing | paused | finished
+
+pub var phase = Phase.title
+
+// The computer's skill, if it has the right feet.
+pub var opponent: Skill? = none
+
+pub var seed = any_seed()
+pub var showing = demo()
+var held = Controls()
+
+fn any_seed() -> Seed { 1 + Random.below(9999) }
+
+// Two robots play behind the title.
+fn demo() -> Play { Play(any_seed(), Both { left: :commuter, right: :commuter }) }
+
+fn go_to(next: Phase) {
+  @phase = next
+  @held.keep_only_held_keys()
+}
+
+pub fn choose_opponent(skill: Skill?) { @opponent = skill }
+
+pub fn start(crowd_seed: Seed) {
+  @seed = crowd_seed
+  @showing = Play(crowd_seed, Both { left: none, right: @opponent })
+  go_to(:playing)
+}
+
+pub fn start_with_new_crowd() { start(any_seed()) }
+
+pub fn pause() {
+  if @phase == :playing { go_to(:paused) }
+}
+
+pub fn resume() {
+  if @phase == :paused { go_to(:playing) }
+}
+
+pub fn quit() {
+  @showing = demo()
+  go_to(:title)
+}
+
+pub fn press(grip: Grip, side: Side) { @held.press(grip, side) }
+
+pub fn release(grip: Grip) { @held.release(grip) }
+
+pub fn advance(ms: F64) {
+  if @phase == :paused { return }
+  @showing.advance(ms, edit @held)
+  if not @showing.game.is_over() { return }
+  if @phase == :title { @showing = demo() }
+  if @phase == :playing { go_to(:finished) }
+}
+
+// A key that's let go in another window is never reported.
+task pause_when_away {
+  loop {
+    await Window.wait_for(["blur"])
+    @held = Controls()
+    pause()
+  }
+}
