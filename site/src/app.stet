@@ -1,6 +1,7 @@
 // Left Feet, Right Feet: the page, and its keyboard.
 import widgets/shortcuts { Command }
 import ./canvas { Staircase }
+import ./commentary
 import ./controls { side_of_key }
 import ./menus
 import ./session
@@ -12,6 +13,12 @@ const commands: List<Command<Shortcut>> = [
 ]
 
 var listener = shortcuts.Listener()
+
+// A screen reader is told what the canvas's banners say.
+live announcement = match commentary.remark(session.showing.game) {
+  some(remark) if session.phase != :title => "{remark.headline} ({remark.detail})"
+  else => ""
+}
 
 fn hear_key(event: KeyEvent) {
   if event.in_text_field or event.ctrl or event.meta or event.alt { return }
@@ -32,6 +39,7 @@ fn run(shortcut: Shortcut) {
 view Page() {
   <main class="dark" on.keydown={hear_key(event)} on.keyup={session.release(:key(event.code))}>
     <h1 class="sr-only">"Left Feet, Right Feet"</h1>
+    <p class="sr-only" role="status" id="commentary">{@announcement}</p>
     <div class="cabinet">
       <Staircase/>
       match session.phase {

@@ -1,4 +1,4 @@
-import test_tabs { BrowserTab, TestColor, css, open_tab, wait }
+import test_tabs { BrowserTab, TestColor, becomes_true, css, open_tab, wait }
 import ./art/picture { screen_width }
 
 with test_tabs
@@ -129,4 +129,16 @@ test "the computer's feet ignore the keyboard, and giving up keeps the choices" 
   tab.click("Pause")
   tab.click("Give up")
   expect tab.value("Crowd 1–9999") == "12" and tab.attribute("Tourist", "aria-pressed") == "true"
+}
+
+test "the computer beats someone who does nothing, and a replay starts from nil" {
+  set_time_limit(120s)
+  tab = start_match(opponent: "Tap dancer")
+  tab.set_frame_rate(10)
+  expect becomes_true(90s, () => tab.is_visible("Rematch"))
+  expect tab.texts(css("#commentary")) == ["Right feet win! (Left 0, Right 3)"]
+  tab.press("escape")
+  tab.click(each("Replay crowd 12", "Rematch"))
+  expect advice(tab) == ready
+  expect tab.texts(css("#commentary")) == ["Coin 1 (First to 3 wins)"]
 }

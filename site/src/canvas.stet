@@ -23,7 +23,7 @@ fn animate(element: HTMLCanvasElement) {
   pen = element.get_context("2d") else return
   var last_frame = await Window.next_frame()
   loop {
-    paint(pen, scene.draw(session.showing))
+    paint(pen, scene.draw(session.showing, session.phase))
     now = await Window.next_frame()
     session.advance(now - last_frame)
     last_frame = now

@@ -1,11 +1,10 @@
 // The page's state: which screen it's on, the match that it's showing, and what's being held.
+import ./art/scene { Phase }
 import ./controls { Controls, Grip }
 import ./play { Play }
 import ./rules/crowd { Seed }
 import ./rules/robot { Skill }
 import ./rules/side { Both, Side }
-
-pub type Phase = title | playing | paused | finished
 
 pub var phase = Phase.title
 

@@ -3,10 +3,25 @@ import ../play { Play }
 import ./concourse { draw_concourse }
 import ./money
 import ./picture { Picture }
+import ./signs
 import ./station
 import ./throng
 
-pub fn draw(play: Play) -> Picture {
+pub type Phase = title | playing | paused | finished
+
+pub fn draw(play: Play, phase: Phase) -> Picture {
+  var picture = draw_world(play)
+  if phase != :title { signs.draw_scoreboard(edit picture, play.game) }
+  match phase {
+    :title => signs.draw_title(edit picture)
+    :paused => signs.draw_pause(edit picture, play.game)
+    :playing | :finished => signs.draw_remark(edit picture, play.game)
+  }
+
+  picture
+}
+
+fn draw_world(play: Play) -> Picture {
   var picture = Picture { scroll: play.scroll() }
   station.draw_stairs(edit picture)
   draw_concourse(edit picture)
@@ -19,5 +34,6 @@ pub fn draw(play: Play) -> Picture {
     money.draw_sinking(edit picture, coin, play.game.rested)
   }
 
+  picture.scroll = 0
   picture
 }

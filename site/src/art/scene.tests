@@ -18,7 +18,7 @@ fn after_holding(side: Side, ticks: Int) -> Play {
 test "holding a key draws all of that side's shoes in the air, and the rival's on the ground" {
   side = each(Side.left, Side.right)
   play = after_holding(side, 30)
-  picture = draw(play)
+  picture = draw(play, :playing)
   for step in 1..=2 {
     for thing in play.game.fall.crowd[step].things {
       :shoe(owner) = thing.kind else continue
@@ -59,9 +59,24 @@ test "whenever the coin is steered, the frame shows what it hit" {
     coin = play.game.fall.coin
     if coin.speed == before.speed or coin.step == 0 { continue }
     (x, y, expected) = evidence(coin, before.step) else panic("the coin turned by itself")
-    expect color_at(draw(play), x, y - play.scroll()) == expected
+    expect color_at(draw(play, :playing), x, y - play.scroll()) == expected
     turns += 1
   }
 
   expect turns > 30
+}
+
+test "the scoreboard has a gold coin for each one in a hat, on that hat's side" {
+  var play = Play(3, Both { left: :tourist, right: :tap_dancer })
+  while play.game.outcomes.size < 2 { play.tick(neither) }
+  expect play.game.outcomes == [:hat(:right), :hat(:right)]
+  picture = draw(play, :playing)
+  slots = [44, 58, 72, 344, 358, 372]
+  expect slots.filter(x => color_at(picture, x + 2, 8) == Color.gold) == [358, 372]
+}
+
+test "halfway to a teeter, the lifter's bar is half full and the rival's is full" {
+  picture = draw(after_holding(:right, 5 + 72), :playing)
+  expect pixels.letters(picture, 86, 7, 72, 1) == ["r".repeat(72)]
+  expect pixels.letters(picture, 258, 7, 72, 1) == ["d".repeat(36) + "b".repeat(36)]
 }

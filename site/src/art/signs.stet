@@ -1,0 +1,92 @@
+// What's drawn over the staircase and doesn't scroll: the scoreboard, the banners and the title.
+import ../commentary { Remark }
+import ../rules/feet { Foot, longest_lift }
+import ../rules/game { Game, coins_to_win }
+import ../rules/side { Side }
+import ./color { Color }
+import ./font
+import ./money
+import ./picture { Picture, middle, screen_height, screen_width }
+import ./throng { wobble_age }
+
+const meter_width = 72
+
+pub fn draw_scoreboard(edit picture: Picture, game: Game) {
+  picture.fill(0, 0, screen_width, 16, :ink)
+  for side in Side.all {
+    font.write(edit picture, side.label, middle + side.sign * 190, 5, color.of_side(side))
+    for slot in 0..coins_to_win {
+      x = middle + side.sign * (164 - 14 * slot)
+      picture.oval(x, 8, 5, 5, color.of_side(side))
+      picture.oval(x, 8, 4, 4, :ink)
+      if slot < game.score(side) { money.draw_face(edit picture, x, 8) }
+    }
+
+    draw_balance(edit picture, side, game.fall.feet.of(side))
+  }
+
+  if game.fall.is_slow() {
+    font.write(edit picture, "Slow motion", middle, 5, :cream)
+  } else {
+    font.write(edit picture, "Crowd {game.seed}", middle, 5, :stone)
+  }
+}
+
+// A bar that runs down while the feet are up, and is empty when the crowd teeters.
+fn draw_balance(edit picture: Picture, side: Side, foot: Foot) {
+  length = match foot.stance {
+    :lifted => meter_width * (longest_lift - foot.age) / longest_lift
+    :helpless => 0
+    else => meter_width
+  }
+
+  left = middle + side.sign * 86 - meter_width / 2
+  shade: Color = if foot.is_up() and foot.age >= wobble_age { :cream } else { color.of_side(side) }
+  picture.fill(left, 5, meter_width, 5, :dusk)
+  picture.fill(if side == :left { left } else { left + meter_width - length }, 5, length, 5, shade)
+}
+
+pub fn draw_remark(edit picture: Picture, game: Game) {
+  remark = commentary.remark(game) else return
+  match game.fall.coin.outcome() {
+    none => draw_banner(edit picture, remark, 22, :gold)
+    some(:drain) => draw_banner(edit picture, remark, 84, :cream)
+    some(:hat(side)) => draw_banner(edit picture, remark, 84, color.of_side(side))
+  }
+}
+
+pub fn draw_pause(edit picture: Picture, game: Game) {
+  draw_banner(
+    edit picture,
+    Remark { headline: "Paused", detail: commentary.score(game) },
+    190,
+    :cream,
+  )
+}
+
+fn draw_banner(edit picture: Picture, remark: Remark, top: Int, shade: Color) {
+  half_width =
+    max(font.width(remark.headline, size: 4), font.width(remark.detail, size: 2)) / 2 + 14
+  picture.panel(middle - half_width, top, 2 * half_width, 56, shade)
+  picture.fill(middle - half_width + 3, top + 3, 2 * half_width - 6, 50, :ink)
+  font.write(edit picture, remark.headline, middle, top + 10, shade, size: 4)
+  font.write(edit picture, remark.detail, middle, top + 36, :cream, size: 2)
+}
+
+pub fn draw_title(edit picture: Picture) {
+  picture.fill(0, 0, screen_width, 36, :ink)
+  font.write(edit picture, "Left feet,", 106, 8, :red, size: 4)
+  font.write(edit picture, "Right feet", 308, 8, :blue, size: 4)
+
+  top = screen_height - 16
+  picture.fill(0, top, screen_width, 16, :ink)
+  font.write(edit picture, "Left holds A", 38, top + 6, :red)
+  font.write(
+    edit picture,
+    "Hold to lift, let go to stamp the coin toward your hat",
+    middle,
+    top + 6,
+    :cream,
+  )
+  font.write(edit picture, "Right holds L", screen_width - 40, top + 6, :blue)
+}

@@ -1,0 +1,37 @@
+import ./rules/side { Both, Side }
+
+// Plays until the remark changes, where `side` stamps whenever that would help it.
+fn next_remark(edit game: Game, side: Side?) -> Text {
+  start = remark(game)
+  loop {
+    is_held =
+      side is some(own) and not (game.fall.aim(own) == own and game.fall.feet.of(own).is_up())
+    game.tick(Both { left: is_held and side == Side.left, right: is_held and side == Side.right })
+    if remark(game) is some(said) and start != said { return "{said.headline} / {said.detail}" }
+  }
+}
+
+test "a close match, from start to finish" {
+  var game = Game(12), heard = List<Text>()
+  expect remark(game) == Remark { headline: "Coin 1", detail: "First to 3 wins" }
+  takers: List<Side?> = [:right, none, :right, :left, :left, :left]
+  for taker in takers {
+    heard.push(next_remark(edit game, taker))
+    heard.push(next_remark(edit game, none))
+  }
+
+  expect heard == [
+    "Right takes it! / Left 0, Right 1",
+    "Coin 2 / First to 3 wins",
+    "Down the drain / Left 0, Right 1",
+    "Coin 3 / First to 3 wins",
+    "Right takes it! / Left 0, Right 2",
+    "Coin 4 / Right needs one more",
+    "Left takes it! / Left 1, Right 2",
+    "Coin 5 / Right needs one more",
+    "Left takes it! / Left 2, Right 2",
+    "Coin 6 / Next hat wins",
+    "Left takes it! / Left 3, Right 2",
+    "Left feet win! / Left 3, Right 2",
+  ]
+}
