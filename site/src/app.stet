@@ -5,11 +5,13 @@ import ./commentary
 import ./controls { side_of_key }
 import ./menus
 import ./session
+import ./sound
 
-type Shortcut = pause
+type Shortcut = pause | mute
 
 const commands: List<Command<Shortcut>> = [
   Command { id: :pause, label: "Pause or carry on", keys: "escape" },
+  Command { id: :mute, label: "Turn the sound off or on", keys: "m" },
 ]
 
 var listener = shortcuts.Listener()
@@ -33,6 +35,7 @@ fn hear_key(event: KeyEvent) {
 fn run(shortcut: Shortcut) {
   match shortcut {
     :pause => if session.phase == :paused { session.resume() } else { session.pause() }
+    :mute => sound.toggle()
   }
 }
 

@@ -142,3 +142,15 @@ test "the computer beats someone who does nothing, and a replay starts from nil"
   expect advice(tab) == ready
   expect tab.texts(css("#commentary")) == ["Coin 1 (First to 3 wins)"]
 }
+
+test "the button and the M key both mute, and the choice outlasts a reload" {
+  tab = start_match()
+  expect tab.attribute("Mute", "aria-pressed") == "false"
+  tab.click("Mute")
+  tab.reload()
+  tab.click("Drop the coin")
+  expect tab.attribute("Mute", "aria-pressed") == "true"
+  tab.key_down("m")
+  tab.key_repeat("m")
+  expect tab.attribute("Mute", "aria-pressed") == "false"
+}

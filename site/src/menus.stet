@@ -4,6 +4,7 @@ import ./pads { Pad }
 import ./rules/crowd { Seed }
 import ./rules/robot { Skill }
 import ./session
+import ./sound
 
 pub view Setup() {
   var seed: Seed? = session.seed
@@ -39,6 +40,14 @@ pub view Playing() {
     <div class="tools">
       <button class="icon" aria-label="Pause" on.click={session.pause()}>
         <Icon name={icons.pause}/>
+      </button>
+      <button
+        class="icon"
+        aria-label="Mute"
+        aria-pressed={sound.is_muted}
+        on.click={sound.toggle()}
+      >
+        <Icon name={if sound.is_muted { icons.volume_x } else { icons.volume_2 }}/>
       </button>
     </div>
     <Pad side={:right}/>

@@ -1,6 +1,8 @@
 // A match as it's watched: the game, who's playing it, how fast it runs and where the camera is.
+import ./art/effects { Effects }
 import ./art/layout
 import ./controls { Controls }
+import ./cue { Cue }
 import ./rules/crowd { Seed }
 import ./rules/game { Game }
 import ./rules/robot { Robot, Skill }
@@ -15,9 +17,14 @@ const slow_tick_ms = 2.5 * tick_ms
 // After a frame that took longer than this, the game carries on from where the players last saw it.
 const longest_frame_ms = 100.0
 
+// In each tick, the camera covers one part in this many of the way to where it's going.
+const camera_lag = 28
+
 pub type Play {
   pub readonly game: Game,
   pub readonly ticks: Int = 0,
+  pub readonly effects: Effects = Effects(),
+  latest_cues: List<Cue> = [],
   robots: Both<Robot?>,
   camera: Int = 0,  // This is the scroll, in hundredths of a pixel.
   unspent_ms: F64 = 0.0,
@@ -36,13 +43,17 @@ pub fn Play.new(seed: Seed, skills: Both<Skill?>) -> Play {
 
 pub fn Play.scroll(self) -> Int { (@camera + pixel / 2) / pixel }
 
-// Runs as many ticks as fit in the time that has passed.
-pub fn Play.advance(edit self, ms: F64, edit controls: Controls) {
+// Runs as many ticks as fit in the time that has passed, and returns what happened in them.
+pub fn Play.advance(edit self, ms: F64, edit controls: Controls) -> List<Cue> {
+  var cues = List<Cue>()
   @unspent_ms += ms.clamp(0.0, longest_frame_ms)
   while @unspent_ms >= @next_tick_ms() {
     @unspent_ms -= @next_tick_ms()
     @tick(controls.for_tick())
+    cues.extend(@latest_cues)
   }
+
+  cues
 }
 
 fn Play.next_tick_ms(self) -> F64 {
@@ -50,9 +61,24 @@ fn Play.next_tick_ms(self) -> F64 {
 }
 
 pub fn Play.tick(edit self, keys: Both<Bool>) {
+  before = copy @game.fall.coin
+  held = @keys_in_effect(keys)
+  @game.tick(held)
+  @ticks += 1
+  @latest_cues = cue.cues(before, @game)
+  @effects.tick(@game.fall.coin, @latest_cues)
+  @camera += (layout.scroll_for(@game.fall.coin.step) * pixel - @camera) / camera_lag
+}
+
+// A robot's side ignores the keys, and once the match is over, the winning feet dance by
+// themselves.
+fn Play.keys_in_effect(edit self, keys: Both<Bool>) -> Both<Bool> {
+  if @game.is_over() and @game.winner() is some(side) {
+    is_up = @ticks % 80 < 36
+    return Both { left: is_up and side == :left, right: is_up and side == :right }
+  }
+
   left = if edit @robots.left is some(robot) { robot.holds(@game.fall) } else { keys.left }
   right = if edit @robots.right is some(robot) { robot.holds(@game.fall) } else { keys.right }
-  @game.tick(Both { left, right })
-  @ticks += 1
-  @camera += (layout.scroll_for(@game.fall.coin.step) * pixel - @camera) / 28
+  Both { left, right }
 }

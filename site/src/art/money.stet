@@ -1,14 +1,35 @@
 // Draws the coin.
 import ../rules/coin { Coin }
 import ../rules/stairs { coin_radius, pixel }
+import ../rules/game { Fall }
+import ../rules/side { Side }
+import ./color
 import ./concourse { hat_x }
-import ./layout { coin_bottom, screen_x }
+import ./layout { coin_bottom, ground, screen_x }
 import ./picture { Picture, middle }
+import ./sprite { Sprite }
 
-const radius = coin_radius / pixel
+pub const radius = coin_radius / pixel
 
 // How wide the coin looks at each stage of a spin.
 const spin = [5, 5, 4, 3, 2, 3, 4, 5]
+
+const arrow = Sprite("""
+  .....ccc......
+  .....ckcc.....
+  .....ckkcc....
+  cccccckXkcc...
+  ckkkkkkXXkcc..
+  ckXXXXXXXXkcc.
+  ckXXXXXXXXXkcc
+  ckXXXXXXXXXkcc
+  ckXXXXXXXXkcc.
+  ckkkkkkXXkcc..
+  cccccckXkcc...
+  .....ckkcc....
+  .....ckcc.....
+  .....ccc......
+  """)
 
 // Draws a coin around `x` and `y`, where `turn` is how far it has spun.
 pub fn draw_face(edit picture: Picture, x: Int, y: Int, turn: Int = 0) {
@@ -21,6 +42,19 @@ pub fn draw_face(edit picture: Picture, x: Int, y: Int, turn: Int = 0) {
 
 pub fn draw_coin(edit picture: Picture, coin: Coin, ticks: Int) {
   draw_face(edit picture, screen_x(coin.x), coin_bottom(coin) - radius, turn: ticks / 5)
+}
+
+// While lifted feet could reach the coin, an arrow shows whose hat a stamp would send it toward.
+pub fn draw_aim(edit picture: Picture, fall: Fall) {
+  lifter = Side.all.first_where(side => fall.feet.of(side).is_up()) else return
+  toward = fall.aim(lifter) else return
+  picture.stand(
+    arrow,
+    screen_x(fall.coin.x) + toward.sign * 4,
+    ground(fall.coin.step) + 17,
+    tint: color.of_side(toward),
+    is_flipped: toward == :left,
+  )
 }
 
 // Once it has landed, the coin slides off any brim and sinks out of sight.

@@ -1,6 +1,9 @@
 // Puts a whole frame together, from back to front.
 import ../play { Play }
+import ../rules/game { rest_ticks }
+import ./color
 import ./concourse { draw_concourse }
+import ./effects { draw_confetti }
 import ./money
 import ./picture { Picture }
 import ./signs
@@ -11,6 +14,10 @@ pub type Phase = title | playing | paused | finished
 
 pub fn draw(play: Play, phase: Phase) -> Picture {
   var picture = draw_world(play)
+  if phase == :finished and play.game.winner() is some(side) {
+    draw_confetti(edit picture, color.of_side(side), play.game.rested - rest_ticks)
+  }
+
   if phase != :title { signs.draw_scoreboard(edit picture, play.game) }
   match phase {
     :title => signs.draw_title(edit picture)
@@ -25,8 +32,13 @@ fn draw_world(play: Play) -> Picture {
   var picture = Picture { scroll: play.scroll() }
   station.draw_stairs(edit picture)
   draw_concourse(edit picture)
-  throng.draw_crowd(edit picture, play.game.fall, play.ticks)
+  throng.draw_legs(edit picture, play.game.fall, play.ticks)
   station.draw_walls(edit picture)
+  play.effects.draw(edit picture)
+
+  // These come after the legs and the effects, so that neither can hide what the coin hits.
+  throng.draw_shoes_and_cases(edit picture, play.game.fall)
+  money.draw_aim(edit picture, play.game.fall)
   coin = play.game.fall.coin
   if coin.outcome() is none {
     money.draw_coin(edit picture, coin, play.ticks)

@@ -80,3 +80,24 @@ test "halfway to a teeter, the lifter's bar is half full and the rival's is full
   expect pixels.letters(picture, 86, 7, 72, 1) == ["r".repeat(72)]
   expect pixels.letters(picture, 258, 7, 72, 1) == ["d".repeat(36) + "b".repeat(36)]
 }
+
+test "an arrow shows where a stamp would send the coin, only while feet are up and in reach" {
+  side = each(Side.left, Side.right)
+  var play = after_holding(side, 0)
+  for _ in 0..280 { play.tick(neither) }
+
+  // Until the arrow appears, this pixel is part of a cream coat.
+  tip = 208 + side.sign * 7
+  expect color_at(draw(play, :playing), tip, ground(1) + 10 - play.scroll()) == Color.cream
+  for _ in 0..20 {
+    play.tick(Both { left: side == :left, right: side == :right })
+  }
+
+  expect color_at(draw(play, :playing), tip, ground(1) + 10 - play.scroll()) == color.of_side(side)
+
+  // The arrow's head is taller than its tail.
+  head = 208 + side.sign * 4 - (if side == :left { 1 } else { 0 })
+  expect color_at(draw(play, :playing), head, ground(1) + 13 - play.scroll()) == color.of_side(side)
+  play.tick(neither)
+  expect play.game.fall.coin.speed * side.sign > 0
+}

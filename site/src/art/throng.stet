@@ -16,7 +16,7 @@ import ./wardrobe
 // The crowd starts to wobble when feet have been up this long, as a warning.
 pub const wobble_age = longest_lift - 54
 
-pub fn draw_crowd(edit picture: Picture, fall: Fall, ticks: Int) {
+pub fn draw_legs(edit picture: Picture, fall: Fall, ticks: Int) {
   raised = Side.all.first_where(side => fall.feet.of(side).is_up())
   wobble = max(unsteadiness(fall.feet.left), unsteadiness(fall.feet.right))
   for step, row in fall.crowd {
@@ -31,8 +31,13 @@ pub fn draw_crowd(edit picture: Picture, fall: Fall, ticks: Int) {
       outfit = Outfit.all[(taste(screen_x(left_shoes[0].x), y) + 3 * i) % Outfit.all.size]
       legs.draw_commuter(edit picture, outfit, pose)
     }
+  }
+}
 
-    // These come after the legs, so that nothing can hide them.
+pub fn draw_shoes_and_cases(edit picture: Picture, fall: Fall) {
+  for step, row in fall.crowd {
+    y = ground(step)
+    if not picture.shows(y - step_pixels, y + 4) { continue }
     for thing in row.things { draw_thing(edit picture, thing, y, fall.feet) }
   }
 }
@@ -77,6 +82,7 @@ fn draw_shoe(edit picture: Picture, side: Side, x: Int, y: Int, feet: Feet) {
     picture.fill(x - 11, y - 11, 22, 13, :cream)
   }
 
+  if feet.of(side).stance == :stamping { draw_dust(edit picture, x, y, feet.of(side).age) }
   style = taste(x - side.sign * stride / pixel, y) / Outfit.all.size % wardrobe.shoes.size
   picture.stand(
     wardrobe.shoes[style],
@@ -85,4 +91,19 @@ fn draw_shoe(edit picture: Picture, side: Side, x: Int, y: Int, feet: Feet) {
     tint: color.of_side(side),
     is_flipped: side == :left,
   )
+}
+
+// The dust flies about as far as a stamp reaches.
+fn draw_dust(edit picture: Picture, x: Int, y: Int, age: Int) {
+  size = 4 - age / 5
+  for direction in [-1, 1] {
+    picture.fill(x + direction * (14 + age / 2) - size / 2, y - size, size, size, :cream)
+    picture.fill(
+      x + direction * (13 + age / 3) - size / 2,
+      y - 7 - age / 4,
+      size - 1,
+      size - 1,
+      :cream,
+    )
+  }
 }
