@@ -6,6 +6,9 @@ import ./controls { side_of_key }
 import ./menus
 import ./session
 import ./sound
+import ./speaker { BrowserSpeaker, Speaker }
+
+with Speaker = BrowserSpeaker {}
 
 type Shortcut = pause | mute
 

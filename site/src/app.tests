@@ -1,7 +1,17 @@
 import test_tabs { BrowserTab, TestColor, becomes_true, css, open_tab, wait }
 import ./art/picture { screen_width }
+import ./speaker { Speaker }
+import ./tunes { Note }
 
-with test_tabs
+with test_tabs, Speaker = FakeSpeaker {}
+
+type FakeSpeaker { pitches: List<F64> = [] }
+
+FakeSpeaker is Speaker {
+  fn wake(self) {}
+
+  fn play(edit self, note: Note) { @pitches.push(note.pitch) }
+}
 
 const ready: List<Text> = ["Hold to lift", "Hold to lift"]
 const left_up: List<Text> = ["Let go to stamp", "Pinned"]
@@ -153,4 +163,17 @@ test "the button and the M key both mute, and the choice outlasts a reload" {
   tab.key_down("m")
   tab.key_repeat("m")
   expect tab.attribute("Mute", "aria-pressed") == "false"
+}
+
+test "the title is silent, and a lift and a stamp are heard until the sound is muted" {
+  tab = open_tab("/")
+  wait(3s)
+  tab.click("Drop the coin")
+  tab.press("a")
+  wait(500ms)
+  expect Speaker.pitches == [262.0, 131.0]
+  tab.click("Mute")
+  tab.press("l")
+  wait(2s)
+  expect Speaker.pitches == [262.0, 131.0]
 }

@@ -1,13 +1,12 @@
 // The page's state: which screen it's on, the match that it's showing, and what's being held.
 import ./art/scene { Phase }
 import ./controls { Controls, Grip }
-import ./cue { Cue }
 import ./play { Play }
 import ./rules/crowd { Seed }
 import ./rules/robot { Skill }
 import ./rules/side { Both, Side }
 import ./sound
-import ./tunes
+import ./speaker { Speaker }
 
 pub var phase = Phase.title
 
@@ -26,7 +25,7 @@ fn demo() -> Play { Play(any_seed(), Both { left: :commuter, right: :commuter })
 fn go_to(next: Phase) {
   @phase = next
   @held.keep_only_held_keys()
-  if next == :playing { sound.wake() }
+  if next == :playing { Speaker.wake() }
 }
 
 pub fn choose_opponent(skill: Skill?) { @opponent = skill }
@@ -59,16 +58,10 @@ pub fn release(grip: Grip) { @held.release(grip) }
 pub fn advance(ms: F64) {
   if @phase == :paused { return }
   cues = @showing.advance(ms, edit @held)
-  if @phase == :playing { make_sounds(cues) }
+  if @phase == :playing { sound.play(cues, @showing.game.fall.is_slow()) }
   if not @showing.game.is_over() { return }
   if @phase == :title { @showing = demo() }
   if @phase == :playing { go_to(:finished) }
-}
-
-fn make_sounds(cues: [Cue]) {
-  for cue in cues {
-    for note in tunes.notes(cue, @showing.game.fall.is_slow()) { sound.play(note) }
-  }
 }
 
 // A key that's let go in another window is never reported.
