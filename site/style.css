@@ -79,7 +79,8 @@ canvas {
   font-size: 1.1rem;
 }
 
-.setup { align-content: center; align-items: end }
+.setup { align-content: center }
+.setup > * { align-self: end }
 .choice { display: grid; gap: 0.25rem; font-size: 0.8rem; font-weight: 400 }
 .choice > div { display: flex; gap: 3px }
 .choice input { width: 6.5rem }
@@ -121,3 +122,57 @@ canvas {
 .pad.up { background: var(--side) }
 .pad.up, .pad.up strong { color: var(--ink) }
 .pad.up kbd { box-shadow: inset 0 4px var(--ink) }
+
+.guide {
+  display: grid;
+  grid-template-columns: repeat(auto-fit, minmax(13rem, 1fr));
+  gap: 1.5rem 2rem;
+  max-width: 68rem;
+  margin-inline: auto;
+  padding: 2rem 1rem 3rem;
+}
+
+.guide h2 { margin-bottom: 0.5rem; color: var(--gold); text-transform: uppercase }
+.guide b { color: var(--side) }
+.guide dl { margin-top: 0.75rem }
+.guide dt { color: var(--cream) }
+.guide kbd kbd { border: 0; background: var(--dusk); color: var(--cream) }
+
+/* On an upright phone, the pads take the room under the canvas. */
+@media (orientation: portrait) {
+  :root { --deck-height: 17rem }
+
+  .deck { align-content: center; padding: 0.625rem }
+  .pads { align-content: stretch }
+  .choice button { padding-inline: 0.5rem; font-size: 0.75rem }
+
+  .pad, .pad.right { flex-direction: column; justify-content: center; padding: 0.25rem; text-align: center }
+  .pad strong { font-size: 1rem }
+  .advice { display: block; min-height: 2lh; font-size: 0.8rem }
+}
+
+/* On a phone that's on its side, there's a pad under each thumb. */
+@media (orientation: landscape) and (max-height: 480px) {
+  :root { --deck-height: 4.75rem }
+
+  .cabinet { position: relative; align-items: center; width: 100% }
+  canvas { width: min(68%, (100svh - var(--deck-height)) * 416 / 264) }
+  .deck { padding: 0.25rem }
+  .tools { grid-auto-flow: column }
+
+  .pad, .pad.right {
+    position: absolute;
+    inset-block: 0.375rem;
+    flex-direction: column;
+    justify-content: center;
+    width: 14.5%;
+    padding: 0.25rem;
+    text-align: center;
+  }
+
+  .pad.left { left: 0.375rem }
+  .pad.right { right: 0.375rem }
+  .pad strong { font-size: 0.9rem }
+  .advice { display: block; min-height: 2lh; font-size: 0.8rem }
+  .cabinet:has(.pads) { --deck-height: 3rem }
+}

@@ -3,6 +3,7 @@ import widgets/shortcuts { Command }
 import ./canvas { Staircase }
 import ./commentary
 import ./controls { side_of_key }
+import ./guide { Guide }
 import ./menus
 import ./session
 import ./sound
@@ -13,8 +14,8 @@ with Speaker = BrowserSpeaker {}
 type Shortcut = pause | mute
 
 const commands: List<Command<Shortcut>> = [
-  Command { id: :pause, label: "Pause or carry on", keys: "escape" },
-  Command { id: :mute, label: "Turn the sound off or on", keys: "m" },
+  Command { id: :pause, label: "Pause", keys: "escape" },
+  Command { id: :mute, label: "Mute", keys: "m" },
 ]
 
 var listener = shortcuts.Listener()
@@ -55,5 +56,6 @@ view Page() {
         :finished => <menus.Finished/>
       }
     </div>
+    <Guide><shortcuts.Sheet commands={commands}/></Guide>
   </main>
 }

@@ -177,3 +177,25 @@ test "the title is silent, and a lift and a stamp are heard until the sound is m
   wait(2s)
   expect Speaker.pitches == [262.0, 131.0]
 }
+
+test "the staircase and both pads fit on the screen together" {
+  (width, height) = each((360, 640), (844, 390), (1366, 650))
+  tab = start_match()
+  tab.resize(width, height)
+  expect not tab.overflows_horizontally(css("html"))
+  for box in tab.bounding_boxes(css("canvas, .pad")) {
+    expect box.y >= 0.0 and box.y + box.height <= F64(height) and box.width >= 100.0
+  }
+}
+
+test "the guide says how long a match is, and lists the shortcuts" {
+  tab = open_tab("/")
+  expect tab.has_text(css(".guide"), "The first to 3 coins wins")
+  expect tab.texts(css(".guide dt")) == ["Pause", "Mute"]
+}
+
+test "clicking and typing at random breaks nothing" {
+  tab = open_tab("/")
+  tab.set_frame_rate(2)
+  tab.run_random_steps(60)
+}

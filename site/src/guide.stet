@@ -1,0 +1,38 @@
+// The instructions under the game.
+import ./rules/game { coins_to_win }
+
+// `children` is the list of keyboard shortcuts.
+pub view Guide(children: view()) {
+  <section class="guide" aria-label="How to play">
+    <div>
+      <h2>"Lift"</h2>
+      <p>
+        <b class="left">"Left"</b>
+        " holds A or ←, and "
+        <b class="right">"Right"</b>
+        " holds L or →. "
+        "The pads work too. All your shoes go up, and the coin rolls under them. "
+        "Your rival's are pinned, and bounce it back."
+      </p>
+    </div>
+    <div>
+      <h2>"Stamp"</h2>
+      <p>
+        "Let go, and a shoe that's close knocks the coin away from it and off the step. "
+        "Wait for an arrow in your own color. A held lift knocks harder than a tap."
+      </p>
+    </div>
+    <div>
+      <h2>"Don't teeter"</h2>
+      <p>
+        "You have just over a second in the air. Any longer, and your feet drop and you're helpless. "
+        "If you both press at once, nobody lifts until they press again."
+      </p>
+    </div>
+    <div>
+      <h2>"Fill your hat"</h2>
+      <p>"The first to {coins_to_win} coins wins, and the drain counts for nobody."</p>
+      children()
+    </div>
+  </section>
+}
