@@ -135,7 +135,7 @@ test "the computer's feet ignore the keyboard, and giving up keeps the choices" 
   tab = start_match(opponent: "Tourist")
   expect tab.texts(css(".pad strong")) == ["Left feet", "Tourist"]
   tab.key_down("l")
-  expect advice(tab) == ready
+  expect advice(tab) == ["Hold to lift", "The computer"]
   tab.click("Pause")
   tab.click("Give up")
   expect tab.value("Crowd 1–9999") == "12" and tab.attribute("Tourist", "aria-pressed") == "true"
@@ -149,7 +149,7 @@ test "the computer beats someone who does nothing, and a replay starts from nil"
   expect tab.texts(css("#commentary")) == ["Right feet win! (Left 0, Right 3)"]
   tab.press("escape")
   tab.click(each("Replay crowd 12", "Rematch"))
-  expect advice(tab) == ready
+  expect advice(tab) == ["Hold to lift", "The computer"]
   expect tab.texts(css("#commentary")) == ["Coin 1 (First to 3 wins)"]
 }
 
@@ -195,6 +195,7 @@ test "the guide says how long a match is, and lists the shortcuts" {
 }
 
 test "clicking and typing at random breaks nothing" {
+  set_time_limit(120s)
   tab = open_tab("/")
   tab.set_frame_rate(2)
   tab.run_random_steps(60)

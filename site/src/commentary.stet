@@ -1,9 +1,16 @@
 // What the game says about itself, on the canvas and to a screen reader.
 import ./rules/game { Game, coins_to_win }
+import ./rules/stairs { concourse }
 
 pub data Remark { headline: Text, detail: Text }
 
 pub fn score(game: Game) -> Text { "Left {game.score(:left)}, Right {game.score(:right)}" }
+
+pub fn progress(game: Game) -> Text {
+  step = game.fall.coin.step
+  if game.fall.is_slow() { return "Slow motion" }
+  if 0 < step < concourse { "{concourse - step} steps to go" } else { "Crowd {game.seed}" }
+}
 
 // There's no remark while the coin is among the feet, where it would be in the way.
 pub fn remark(game: Game) -> Remark? {

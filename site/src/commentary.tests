@@ -35,3 +35,15 @@ test "a close match, from start to finish" {
     "Left feet win! / Left 3, Right 2",
   ]
 }
+
+test "the steps are counted down until slow motion begins" {
+  var game = Game(12), shown = List<Text>()
+  while game.outcomes.is_empty() {
+    if shown.last() != progress(game) { shown.push(progress(game)) }
+    game.tick(Both { left: false, right: false })
+  }
+
+  expect shown.size == 8
+  expect shown[..2] == ["Crowd 12", "9 steps to go"]
+    and shown[6..] == ["4 steps to go", "Slow motion"]
+}

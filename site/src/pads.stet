@@ -16,7 +16,12 @@ fn advice(feet: Feet, side: Side) -> Str {
 
 pub view Pad(side: Side) {
   live robot = if side == :right { session.opponent } else { none }
-  live words = advice(session.showing.game.fall.feet, side)
+  live words = if @robot is none {
+    advice(session.showing.game.fall.feet, side)
+  } else {
+    "The computer"
+  }
+
   live is_up = session.showing.game.fall.feet.of(side).is_up()
 
   // The empty pointermove keeps hold of a finger that slides off the pad.

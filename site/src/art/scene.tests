@@ -85,10 +85,10 @@ test "an arrow shows where a stamp would send the coin, only while feet are up a
   side = each(Side.left, Side.right)
   var play = after_holding(side, 0)
   for _ in 0..280 { play.tick(neither) }
-
-  // Until the arrow appears, this pixel is part of a cream coat.
   tip = 208 + side.sign * 7
-  expect color_at(draw(play, :playing), tip, ground(1) + 10 - play.scroll()) == Color.cream
+  var arrow = Picture {}
+  money.draw_aim(edit arrow, play.game.fall)
+  expect arrow.blocks.is_empty()
   for _ in 0..20 {
     play.tick(Both { left: side == :left, right: side == :right })
   }

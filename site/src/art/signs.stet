@@ -25,11 +25,7 @@ pub fn draw_scoreboard(edit picture: Picture, game: Game) {
     draw_balance(edit picture, side, game.fall.feet.of(side))
   }
 
-  if game.fall.is_slow() {
-    font.write(edit picture, "Slow motion", middle, 5, :cream)
-  } else {
-    font.write(edit picture, "Crowd {game.seed}", middle, 5, :stone)
-  }
+  font.write(edit picture, commentary.progress(game), middle, 5, :cream)
 }
 
 // A bar that runs down while the feet are up, and is empty when the crowd teeters.

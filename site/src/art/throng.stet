@@ -1,5 +1,6 @@
 // Draws the crowd. Its shoes and suitcases come from the same list that the coin bounces off.
 import math { tau }
+import random
 import ../rules/coin { lift_height }
 import ../rules/crowd { stride }
 import ../rules/feet { Feet, Foot, helpless_ticks, longest_lift }
@@ -23,12 +24,12 @@ pub fn draw_legs(edit picture: Picture, fall: Fall, ticks: Int) {
     y = ground(step)
     if not picture.shows(y - step_pixels, y + 4) { continue }
     left_shoes = row.things.filter(thing => thing.kind == :shoe(:left))
-    for i, shoe in left_shoes {
-      x = screen_x(shoe.x + stride)
-      pose = Pose { x, ground: y, raised, sway: sway(wobble, ticks, taste(x, y)) }
 
-      // No two commuters on a step are dressed alike.
-      outfit = Outfit.all[(taste(screen_x(left_shoes[0].x), y) + 3 * i) % Outfit.all.size]
+    // The row's layout picks its outfits, so they're the same in every frame, and no two are alike.
+    var rng = random.stream(row.things.sum(thing => thing.x.abs()), step)
+    for i, outfit in rng.sample(Outfit.all, left_shoes.size) {
+      x = screen_x(left_shoes[i].x + stride)
+      pose = Pose { x, ground: y, raised, sway: sway(wobble, ticks, taste(x, y)) }
       legs.draw_commuter(edit picture, outfit, pose)
     }
   }
@@ -42,7 +43,7 @@ pub fn draw_shoes_and_cases(edit picture: Picture, fall: Fall) {
   }
 }
 
-// A number for the commuter at this place, which picks their clothes. The crowd's places are
+// A number for the commuter at this place, which picks their shoes. The crowd's places are
 // mirrored, and this stops it from looking so.
 fn taste(x: Int, y: Int) -> Int {
   mixed = (x * 7919 + y * 104729) % 65521
