@@ -148,7 +148,9 @@ test "the computer beats someone who does nothing, and a replay starts from nil"
   expect becomes_true(90s, () => tab.is_visible("Rematch"))
   expect tab.texts(css("#commentary")) == ["Right feet win! (Left 0, Right 3)"]
   tab.press("escape")
-  tab.click(each("Replay crowd 12", "Rematch"))
+  (button, is_same_crowd) = each(("Replay crowd 12", true), ("Rematch", false))
+  tab.click(button)
+  expect tab.name_of(css("canvas")).ends_with("crowd 12") == is_same_crowd
   expect advice(tab) == ["Hold to lift", "The computer"]
   expect tab.texts(css("#commentary")) == ["Coin 1 (First to 3 wins)"]
 }

@@ -31,11 +31,13 @@ fn animate(element: HTMLCanvasElement) {
 }
 
 pub view Staircase() {
+  live seed = session.showing.game.seed
+
   <canvas
     width={screen_width}
     height={screen_height}
     role="img"
-    aria-label="A coin on a crowded staircase, where left shoes are red and right shoes are blue"
+    aria-label="A coin among the red left feet and blue right feet of crowd {@seed}"
     on.mount={await animate(element)}
   ></canvas>
 }

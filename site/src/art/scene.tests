@@ -59,7 +59,10 @@ test "whenever the coin is steered, the frame shows what it hit" {
     coin = play.game.fall.coin
     if coin.speed == before.speed or coin.step == 0 { continue }
     (x, y, expected) = evidence(coin, before.step) else panic("the coin turned by itself")
-    expect color_at(draw(play, :playing), x, y - play.scroll()) == expected
+    picture = draw(play, :playing)
+    expect color_at(picture, x, y - play.scroll()) == expected
+    expect color_at(picture, screen_x(coin.x) + 1, coin_bottom(coin) - 5 - play.scroll())
+      == Color.gold
     turns += 1
   }
 
@@ -100,4 +103,21 @@ test "an arrow shows where a stamp would send the coin, only while feet are up a
   expect color_at(draw(play, :playing), head, ground(1) + 13 - play.scroll()) == color.of_side(side)
   play.tick(neither)
   expect play.game.fall.coin.speed * side.sign > 0
+}
+
+test "only pinned shoes light up" {
+  // These pixels are just under the two shoes beside the coin's path on the first step.
+  picture = draw(after_holding(:left, 30), :playing)
+  expect color_at(picture, 187, 163) == Color.cream and color_at(picture, 229, 163) == Color.dusk
+}
+
+test "the hats, and the strips on the steps above them, are where a coin would score" {
+  var play = after_holding(:left, 0)
+  while play.game.outcomes.is_empty() { play.tick(neither) }
+  picture = draw(play, :playing)
+  brims = pixels.letters(picture, 0, ground(10) - 1 - play.scroll(), 416, 1)[0]
+  expect (brims.find('r'), brims.find_last('r')) == (some(81), some(182))
+  expect (brims.find('b'), brims.find_last('b')) == (some(233), some(334))
+  strip = pixels.letters(picture, 0, ground(9) + 5 - play.scroll(), 416, 1)[0]
+  expect strip.find_last('r') == 183 and strip.find('b') == 232
 }
