@@ -6,7 +6,7 @@ import ./side { Side }
 import ./stairs { Step, coin_radius, concourse, drain_edge, hat_edge, pixel, step_height, wall }
 
 // Speeds are in hundredths of a pixel for each tick.
-pub const gravity = 4
+const gravity = 4
 const rebound_speed = 42
 const bumper_speed = 66
 const weakest_knock = 30
@@ -19,10 +19,10 @@ const drum_hop = 140
 const least_bounce = 40
 
 // A stamp gains force until the feet have been up this long.
-pub const full_lift = 48
+const full_lift = 48
 
 // The coin reaches a step's front edge this long after it left the step above.
-pub const ticks_on_step = 190
+const ticks_on_step = 190
 
 // A stamp misses a coin that's higher than a lifted shoe.
 pub const lift_height = 16 * pixel
@@ -47,7 +47,7 @@ pub data Coin {
 
 pub type Outcome = hat(Side) | drain
 
-pub fn outcome_at(x: Int) -> Outcome {
+fn outcome_at(x: Int) -> Outcome {
   if x.abs() < drain_edge { :drain } else if x < 0 { :hat(:left) } else { :hat(:right) }
 }
 
@@ -68,7 +68,7 @@ pub fn Coin.shoe_in_reach(self, row: Row, side: Side) -> Thing? {
 }
 
 // The coin after a tick of free flight, in which it stops short at a wall or the tread.
-pub fn Coin.flown(self) -> Coin {
+fn Coin.flown(self) -> Coin {
   Coin {
     ..self,
     x: (@x + @speed).clamp(-farthest, farthest),
@@ -159,17 +159,10 @@ spec fn is_real(
 // The coin one tick later, where `row` is what stands on its step.
 pub fn Coin.next(self, row: Row, feet: Feet, stamp: Stamp?) -> Coin {
   // The coin turns only when it hits something, and what it hits is there to be seen.
-  claim if result.hit is none { result.speed == @speed and result.rise == @rise - gravity }
-  claim if result.hit is some(hit) {
-    is_real(
-      hit,
-      result.x,
-      result.height - (result.step - @step) * step_height,
-      @step,
-      row,
-      feet,
-      stamp,
-    )
+  spec height = result.height - (result.step - @step) * step_height
+  claim match result.hit {
+    none => result.speed == @speed and result.rise == @rise - gravity and height == @height + @rise
+    some(hit) => is_real(hit, result.x, height, @step, row, feet, stamp)
   }
 
   // The stairs are level, so they never steer it, and it never jumps sideways or leaves them.

@@ -4,7 +4,7 @@
 // Left can win a coin from a crowd, there's exactly one way that Right can.
 import ./coin { Coin, Hit, Outcome }
 import ./crowd { Crowd }
-import ./feet { Feet, Stamp }
+import ./feet { Feet }
 import ./game { Fall }
 import ./side { Both, Side }
 

@@ -3,10 +3,10 @@ import ./side { Both, Side }
 
 // Presses this close together are simultaneous. A keyboard reports its keys one at a time, so
 // without some slack its wiring would settle every tie.
-pub const tie_ticks = 4
-pub const shortest_lift = 10
+const tie_ticks = 4
+const shortest_lift = 10
 pub const longest_lift = 144
-pub const stamp_ticks = 40
+const stamp_ticks = 40
 pub const helpless_ticks = 130
 
 pub type Stance =
