@@ -8,6 +8,7 @@ import ./rules/game { Game }
 import ./rules/robot { Robot, Skill }
 import ./rules/side { Both }
 import ./rules/stairs { pixel }
+import ./rules/turns { turns_only_at_something }
 
 const tick_ms = 1000.0 / 120.0
 
@@ -61,6 +62,11 @@ fn Play.next_tick_ms(self) -> F64 {
 }
 
 pub fn Play.tick(edit self, keys: Both<Bool>) {
+  // Whoever is playing, the coin turns only when it hits something.
+  claim if old @game.fall.coin.outcome() is none {
+    turns_only_at_something(old @game.fall, @game.fall)
+  }
+
   before = copy @game.fall.coin
   held = @keys_in_effect(keys)
   @game.tick(held)

@@ -6,7 +6,7 @@ import ./side { Side }
 import ./stairs { Step, coin_radius, concourse, drain_edge, hat_edge, pixel, step_height, wall }
 
 // Speeds are in hundredths of a pixel for each tick.
-const gravity = 4
+pub const gravity = 4
 const rebound_speed = 42
 const bumper_speed = 66
 const weakest_knock = 30

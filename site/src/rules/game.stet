@@ -5,6 +5,7 @@ import ./feet { Feet }
 import ./row { Row }
 import ./side { Both, Side }
 import ./stairs { first_slow_step }
+import ./turns { turns_only_at_something }
 
 pub const coins_to_win = 3
 
@@ -27,6 +28,13 @@ pub fn Fall.aim(self, side: Side) -> Side? {
 
 pub fn Fall.tick(edit self, keys: Both<Bool>) {
   claim if old @coin.outcome() is not none { @coin.outcome() == old @coin.outcome() }
+  claim if old @coin.outcome() is none { turns_only_at_something(old self, self) }
+
+  // Nothing else moves the feet or the coin, so all that's claimed of them holds for a whole tick.
+  claim @crowd == old @crowd and @feet == (old @feet).next(keys)
+  claim if old @coin.outcome() is none {
+    @coin == (old @coin).next(@crowd[old @coin.step], @feet, (old @feet).stamp(keys))
+  }
 
   stamp = @feet.stamp(keys)
   @feet = @feet.next(keys)
