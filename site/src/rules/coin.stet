@@ -156,6 +156,15 @@ spec fn is_real(
   }
 }
 
+// Whether the coin is moving away from the thing's middle.
+spec fn is_leaving(coin: Coin, thing: Thing) -> Bool {
+  (coin.speed > 0 and coin.x >= thing.x) or (coin.speed < 0 and coin.x <= thing.x)
+}
+
+spec fn is_pinned_shoe(thing: Thing, feet: Feet) -> Bool {
+  thing.kind is :shoe(side) and feet.of(side.rival()).stance == :lifted
+}
+
 // The coin one tick later, where `row` is what stands on its step.
 pub fn Coin.next(self, row: Row, feet: Feet, stamp: Stamp?) -> Coin {
   // The coin turns only when it hits something, and what it hits is there to be seen.
@@ -168,6 +177,37 @@ pub fn Coin.next(self, row: Row, feet: Feet, stamp: Stamp?) -> Coin {
   // The stairs are level, so they never steer it, and it never jumps sideways or leaves them.
   claim if result.hit is some(:tread | :edge) { result.speed == @speed }
   claim result.x == (@x + @speed).clamp(-farthest, farthest)
+
+  // A stamp in reach always knocks it off the step. While it stays on a step, it never heads on
+  // into a wall, a suitcase or a shoe that's down.
+  spec flown_height = max(@height + @rise, 0)
+  claim if stamp is some(given) and @step < concourse and flown_height <= lift_height {
+    every shoe in row.things {
+      if shoe.can_knock(given.side, result.x) {
+        result.hit is some(:knock(_)) and result.step == @step + 1
+      }
+    }
+  }
+
+  claim if result.step == @step and result.x.abs() == farthest and result.x * @speed > 0 {
+    result.speed == -@speed
+  }
+
+  claim if result.step == @step
+      and @step < concourse
+      and result.x.abs() < farthest
+      and row.thing_at(result.x) is some(thing) {
+    is_lifted = thing.kind is :shoe(side) and feet.of(side).is_up()
+    is_lifted or flown_height >= thing.kind.height() or is_leaving(result, thing)
+  }
+
+  // It leaves whatever it hits, and a shoe is a bumper just when it's pinned.
+  claim match result.hit {
+    some(:knock(shoe)) => is_leaving(result, shoe)
+    some(:bumper(shoe)) => is_leaving(result, shoe) and is_pinned_shoe(shoe, feet)
+    some(:thing(thing)) => is_leaving(result, thing) and not is_pinned_shoe(thing, feet)
+    else => true
+  }
 
   // Nothing that the players do can keep it on a step past its time.
   claim if @step < concourse {

@@ -88,6 +88,17 @@ test "wherever and however it leaves the last step, it ends in a hat or the drai
   }
 }
 
+test "a drum bounces a coin into the hat beside it, wherever it's struck" {
+  for side in Side.all {
+    for distance in hat_edge + 1..=farthest {
+      var coin = Coin { step: concourse, x: side.sign * distance }.next(Row([]), Feet(), none)
+      expect coin.hit == Hit.drum
+      while coin.outcome() is none { coin = coin.next(Row([]), Feet(), none) }
+      expect coin.outcome() == Outcome.hat(side)
+    }
+  }
+}
+
 expect Coin { step: concourse, x: -2400 }.outcome() == Outcome.hat(:left)
 expect Coin { step: concourse, x: 2399 }.outcome() == Outcome.drain
 expect Coin { step: concourse, x: 12800 }.outcome() == Outcome.hat(:right)
