@@ -67,6 +67,36 @@ pub fn Feet.next(self, keys: Both<Bool>) -> Feet {
     if @is_pinned(side) { not result.of(side).is_up() }
   }
 
+  // Feet never go up unasked, and a press is never lost unless the rival is up or pressing too.
+  claim every side: Side {
+    (foot, rival) = (@of(side), @of(side.rival()))
+    is_pressing = foot.stance == :tensing or (foot.stance == :planted and keys.of(side))
+    is_due = foot.stance == :tensing and foot.age + 1 >= tie_ticks
+    match result.of(side).stance {
+      :tensing => is_pressing and not is_due
+      :lifted => is_due or foot.stance == :lifted
+      else => not is_pressing
+        or rival.stance is :tensing | :lifted
+        or (rival.stance == :planted and keys.of(side.rival()))
+    }
+  }
+
+  // Whatever the rival does, feet stay up until they're let go or held too long.
+  claim every side: Side {
+    (age, stance) = (@of(side).age, result.of(side).stance)
+    match @of(side).stance {
+      :lifted if not keys.of(side) and age >= shortest_lift => stance == :stamping
+      :lifted => stance == if age < longest_lift { Stance.lifted } else { Stance.helpless }
+      :helpless => stance == if age < helpless_ticks { Stance.helpless } else { Stance.planted }
+      else => stance != :helpless
+    }
+  }
+
+  // After a tie, each player has to let go.
+  claim every side: Side {
+    if @of(side).stance == :jammed { (result.of(side).stance == :jammed) == keys.of(side) }
+  }
+
   is_tied = @left.wants_to_lift(keys.left) and @right.wants_to_lift(keys.right)
   Feet {
     left: @left.next(keys.left, @right.is_up(), is_tied),
@@ -81,6 +111,13 @@ pub data Stamp { side: Side, lift: Age }
 pub fn Feet.stamp(self, keys: Both<Bool>) -> Stamp? {
   // Only letting go is a stamp, so feet that drop in a teeter knock nothing.
   claim if result is some(stamp) { @of(stamp.side).is_up() and not keys.of(stamp.side) }
+
+  // Feet that are seen to stamp always do, with the force of their lift.
+  claim every side: Side {
+    if @of(side).stance == :lifted and @next(keys).of(side).stance == :stamping {
+      result == Stamp { side, lift: @of(side).age }
+    }
+  }
 
   side: Side = if @left.is_up() { :left } else { :right }
   if not @next(keys).of(side).has_just(:stamping) { return none }

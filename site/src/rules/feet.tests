@@ -52,3 +52,23 @@ test "after a tie, it takes a fresh press to lift" {
   expect waiting.left.stance == :jammed
   expect waiting.after(10, both).right.is_up()
 }
+
+// Each stance that Left's feet go through, and for how many ticks, until they're planted again.
+fn timeline(ticks_held: Int) -> List<(Stance, Int)> {
+  var feet = Feet().next(only_left), stages = List<(Stance, Int)>(), tick = 1
+  while feet.left.stance != :planted and tick < 1000 {
+    if stages.last()?.0 != feet.left.stance { stages.push((feet.left.stance, 0)) }
+    stages[stages.size - 1].1 += 1
+    feet = feet.next(if tick < ticks_held { only_left } else { neither })
+    tick += 1
+  }
+
+  stages
+}
+
+// The claims take their times from the code's constants, so these are written out.
+test "a lift lasts at most 1.2 seconds, and a teeter costs about one more" {
+  expect timeline(1) == [(:tensing, 4), (:lifted, 11), (:stamping, 41)]
+  expect timeline(149) == [(:tensing, 4), (:lifted, 145), (:stamping, 41)]
+  expect timeline(150) == [(:tensing, 4), (:lifted, 145), (:helpless, 131)]
+}
