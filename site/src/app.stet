@@ -5,11 +5,16 @@ import ./commentary
 import ./controls { side_of_key }
 import ./guide { Guide }
 import ./menus
+import ./play { Play }
+import ./rules/game { Game }
 import ./session
 import ./sound
 import ./speaker { BrowserSpeaker, Speaker }
 
 with Speaker = BrowserSpeaker {}
+
+// Every tick takes the path from the controls to the rules that play.stet has claims about.
+claim never uses Game.tick except [Play.advance]
 
 type Shortcut = pause | mute
 

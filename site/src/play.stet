@@ -6,7 +6,7 @@ import ./cue { Cue }
 import ./rules/crowd { Seed }
 import ./rules/game { Game }
 import ./rules/robot { Robot, Skill }
-import ./rules/side { Both }
+import ./rules/side { Both, Side }
 import ./rules/stairs { pixel }
 import ./rules/turns { turns_only_at_something }
 
@@ -33,6 +33,8 @@ pub type Play {
 
 // A side that has no skill is played by a person.
 pub fn Play.new(seed: Seed, skills: Both<Skill?>) -> Play {
+  claim every side: Side { result.is_person(side) == (skills.of(side) is none) }
+
   Play {
     game: Game(seed),
     robots: Both {
@@ -42,10 +44,17 @@ pub fn Play.new(seed: Seed, skills: Both<Skill?>) -> Play {
   }
 }
 
+pub spec fn Play.is_person(self, side: Side) -> Bool { @robots.of(side) is none }
+
 pub fn Play.scroll(self) -> Int { (@camera + pixel / 2) / pixel }
 
 // Runs as many ticks as fit in the time that has passed, and returns what happened in them.
 pub fn Play.advance(edit self, ms: F64, edit controls: Controls) -> List<Cue> {
+  // Each tick gets its own reading of the controls, and only a tick changes the game.
+  claim before Play.tick(_, keys) { last Controls.for_tick returned held and keys == held }
+  claim if succeeds { Play.tick.calls.size == Controls.for_tick.calls.size }
+  claim never uses Game.tick except [Play.tick]
+
   var cues = List<Cue>()
   @unspent_ms += ms.clamp(0.0, longest_frame_ms)
   while @unspent_ms >= @next_tick_ms() {
@@ -66,6 +75,18 @@ pub fn Play.tick(edit self, keys: Both<Bool>) {
   claim if old @game.fall.coin.outcome() is none {
     turns_only_at_something(old @game.fall, @game.fall)
   }
+
+  // A person's key reaches the rules just as it's held, even against a robot.
+  claim before Game.tick(_, given) {
+    every side: Side {
+      if (old self).is_person(side) and not (old @game).is_over() {
+        given.of(side) == keys.of(side)
+      }
+    }
+  }
+
+  claim Game.tick.calls.size == 1
+  claim every side: Side { @is_person(side) == (old self).is_person(side) }
 
   before = copy @game.fall.coin
   held = @keys_in_effect(keys)

@@ -38,20 +38,14 @@ spec fn are_mirrored(one: Fall, other: Fall) -> Bool {
     }
 }
 
-fn after_tick(fall: Fall, keys: Both<Bool>) -> Fall {
-  var next = fall
-  next.tick(keys)
-  next
-}
-
 // This holds in any state, with any keys, including both at once.
 pub proof fn each_tick_is_fair(one: Fall, other: Fall, keys: Both<Bool>) {
   require are_mirrored(one, other)
-  claim are_mirrored(after_tick(one, keys), after_tick(other, keys.swapped()))
+  claim are_mirrored(one.after(keys), other.after(keys.swapped()))
 }
 
 spec fn leads_to(before: Fall, keys: Both<Bool>, after: Fall) -> Bool {
-  after_tick(before, keys) returns _ and after_tick(before, keys) == after
+  before.after(keys) returns _ and before.after(keys) == after
 }
 
 // Whether `one` is a coin's fall from the top, tick by tick, when these keys are held, and `other`

@@ -41,6 +41,13 @@ pub fn Fall.tick(edit self, keys: Both<Bool>) {
   if @coin.outcome() is none { @coin = @coin.next(@row(), @feet, stamp) } else { @coin.hit = none }
 }
 
+// The fall one tick later, for claims, which can't call a method that edits.
+pub fn Fall.after(self, keys: Both<Bool>) -> Fall {
+  var next = self
+  next.tick(keys)
+  next
+}
+
 pub type Game {
   pub readonly seed: Seed,
   pub readonly fall: Fall,
@@ -87,6 +94,11 @@ pub fn Game.tick(edit self, keys: Both<Bool>) {
   // Each new coin starts as the first did, which is the start that fairness.stet proves fair.
   claim if old @fall.coin.outcome() is not none and @fall.coin.outcome() is none {
     @fall == Fall { crowd: @fall.crowd }
+  }
+
+  // Until then, the match leaves the keys and the fall alone.
+  claim if old @fall.coin.outcome() is none or @fall.coin.outcome() is not none {
+    @fall == (old @fall).after(keys)
   }
 
   is_resting = @winner() is not none or @fall.coin.outcome() is not none
