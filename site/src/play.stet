@@ -85,6 +85,12 @@ pub fn Play.tick(edit self, keys: Both<Bool>) {
     }
   }
 
+  claim if (old self).is_person(:left)
+      and (old self).is_person(:right)
+      and not (old @game).is_over() {
+    (old @game).after(keys) returns _ and @game == (old @game).after(keys)
+  }
+
   claim Game.tick.calls.size == 1
   claim every side: Side { @is_person(side) == (old self).is_person(side) }
 

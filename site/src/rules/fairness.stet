@@ -5,7 +5,7 @@
 import ./coin { Coin, Hit, Outcome }
 import ./crowd { Crowd }
 import ./feet { Feet }
-import ./game { Fall }
+import ./game { Fall, Game }
 import ./side { Both, Side }
 
 // Presses that come together lift nobody.
@@ -78,4 +78,22 @@ pub proof fn each_crowd_is_fair(
     each_crowd_is_fair(crowd, keys, one, other, tick - 1)
     each_tick_is_fair(one[tick - 1], other[tick - 1], keys[tick - 1])
   }
+}
+
+pub spec fn are_mirrored_games(one: Game, other: Game) -> Bool {
+  are_mirrored(one.fall, other.fall)
+    and one.seed == other.seed
+    and one.rested == other.rested
+    and one.outcomes.size == other.outcomes.size
+    and one.score(:left) == other.score(:right)
+    and one.score(:right) == other.score(:left)
+}
+
+// The scoring, the rest between coins and the choice of the next crowd favor neither side.
+pub proof fn each_tick_of_a_game_is_fair(one: Game, other: Game, keys: Both<Bool>) {
+  require are_mirrored_games(one, other)
+  require one.after(keys) returns _ and other.after(keys.swapped()) returns _
+  claim are_mirrored_games(one.after(keys), other.after(keys.swapped()))
+
+  each_tick_is_fair(one.fall, other.fall, keys)
 }

@@ -63,7 +63,7 @@ fn coins_in(outcomes: [Outcome], side: Side) -> Int {
 }
 
 pub fn Game.new(seed: Seed) -> Game {
-  claim result.fall == Fall { crowd: result.fall.crowd } and result.outcomes.is_empty()
+  claim result.fall == Fall { crowd: crowd.gather(seed, 0) } and result.outcomes.is_empty()
 
   Game { seed, fall: Fall { crowd: crowd.gather(seed, 0) } }
 }
@@ -93,7 +93,7 @@ pub fn Game.tick(edit self, keys: Both<Bool>) {
 
   // Each new coin starts as the first did, which is the start that fairness.stet proves fair.
   claim if old @fall.coin.outcome() is not none and @fall.coin.outcome() is none {
-    @fall == Fall { crowd: @fall.crowd }
+    @fall == Fall { crowd: crowd.gather(@seed, @outcomes.size) }
   }
 
   // Until then, the match leaves the keys and the fall alone.
@@ -108,6 +108,13 @@ pub fn Game.tick(edit self, keys: Both<Bool>) {
   } else if @fall.coin.outcome() is some(outcome) {
     @outcomes.push(outcome)
   }
+}
+
+// The match one tick later, for claims.
+pub fn Game.after(self, keys: Both<Bool>) -> Game {
+  var next = self
+  next.tick(keys)
+  next
 }
 
 fn Game.rest(edit self) {
