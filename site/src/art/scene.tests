@@ -1,8 +1,11 @@
 import ../rules/coin { Coin, Hit }
+import ../rules/feet { Stance }
+import ../rules/row { Thing }
 import ../rules/side { Both, Side }
 import ./color { Color }
 import ./layout { coin_bottom, ground, screen_x }
-import ./pixels { color_at }
+import ./pixels { color_at, letters, look_like }
+import ./wardrobe
 
 const neither = Both { left: false, right: false }
 
@@ -29,6 +32,69 @@ test "holding a key draws all of that side's shoes in the air, and the rival's o
         expect color_at(picture, heel, ground(step) - 20) == color.of_side(side)
       }
     }
+  }
+}
+
+// Whether all of a thing is on the screen, with its sole on this line. Its place and size are
+// written out, so as not to share a mistake with the drawing.
+fn shows_whole(picture: Picture, thing: Thing, sole: Int) -> Bool {
+  x = 208 + thing.x / 100
+  match thing.kind {
+    :briefcase => look_like(letters(picture, x - 10, sole - 16, 20, 16), wardrobe.briefcase, :tan)
+    :trolley => look_like(letters(picture, x - 8, sole - 24, 16, 24), wardrobe.trolley, :cream)
+    :shoe(side) => {
+      lines = letters(picture, x - 11, sole - 10, 22, 10)
+      tint: Color = if side == :left { :red } else { :blue }
+      wardrobe.shoes.any(shoe => look_like(lines, shoe, tint, is_flipped: side == :left))
+    }
+  }
+}
+
+// These are the ticks for which each pair of keys is held, as one player's and then the rival's.
+// They make a long tie, a lift beside a jammed side, a teeter on each side, and then a stamp on
+// each.
+const routine = [
+  (2, false, false), (150, true, true), (5, true, false), (20, true, true), (5, false, true),
+  (300, true, true), (140, false, false), (20, true, false), (20, false, true), (45, false, false),
+]
+
+test "in every stance, each commuter is drawn standing on at least one foot" {
+  set_time_limit(120s)
+  (first_step, phase) = each((1, Phase.playing), (7, Phase.playing), (3, Phase.title))
+  is_traded = each(false, true)
+  var play = after_holding(:left, 0), seen = Set<(Stance, Stance)>()
+  while play.game.fall.coin.step < first_step { play.tick(neither) }
+  for (ticks, left, right) in routine {
+    for _ in 0..ticks {
+      play.tick(if is_traded { Both { left: right, right: left } } else { Both { left, right } })
+      feet = play.game.fall.feet
+      if feet.left.age % 20 != 0 and feet.right.age % 20 != 0 { continue }
+      seen.add((feet.left.stance, feet.right.stance))
+
+      // The coin would hide part of a shoe on its own step, or on the one that it has just left.
+      coin_step = play.game.fall.coin.step
+      step = if coin_step < 9 { coin_step + 1 } else { coin_step - 2 }
+      if play.game.fall.coin.outcome() is not none { continue }
+      picture = draw(play, phase)
+      tread = 104 + 58 * step - play.scroll()
+      for thing in play.game.fall.crowd[step].things {
+        :shoe(side) = thing.kind else continue
+        is_lifted = feet.of(side).stance == :lifted
+        expect shows_whole(picture, thing, tread) == not is_lifted
+        expect shows_whole(picture, thing, tread - 16) == is_lifted
+
+        // A standing leg reaches down to its shoe. A lifted one's sock may be under a long coat.
+        ankle = color_at(picture, 208 + thing.x / 100 - 5 * side.sign, tread - 12)
+        expect (ankle == color.of_side(side)) == not is_lifted
+      }
+    }
+  }
+
+  for stance in Stance.all {
+    expect seen.any(pair => pair.0 == stance) and seen.any(pair => pair.1 == stance)
+
+    // A teeter wears off before the rival could have one.
+    expect seen.has((stance, stance)) == (stance is not :tensing | :lifted | :helpless)
   }
 }
 

@@ -18,6 +18,13 @@ import ./wardrobe
 pub const wobble_age = longest_lift - 54
 
 pub fn draw_legs(edit picture: Picture, fall: Fall, ticks: Int) {
+  // A knee is bent just when that side is lifted, so that leg and shoe go up together.
+  claim before legs.draw_commuter(_, _, pose) {
+    every side: Side {
+      (pose.raised == side) == (fall.feet.of(side).stance == :lifted)
+    }
+  }
+
   raised = Side.all.first_where(side => fall.feet.of(side).is_up())
   wobble = max(unsteadiness(fall.feet.left), unsteadiness(fall.feet.right))
   for step, row in fall.crowd {
@@ -36,6 +43,13 @@ pub fn draw_legs(edit picture: Picture, fall: Fall, ticks: Int) {
 }
 
 pub fn draw_shoes_and_cases(edit picture: Picture, fall: Fall) {
+  claim before draw_thing(_, thing, y, feet) {
+    feet == fall.feet
+      and any step, row in fall.crowd { row.things.has(thing) and y == ground(step) }
+  }
+
+  claim never uses Picture.fill except [draw_thing]
+
   for step, row in fall.crowd {
     y = ground(step)
     if not picture.shows(y - step_pixels, y + 4) { continue }
@@ -66,6 +80,14 @@ fn sway(wobble: Int, ticks: Int, offset: Int) -> Int {
 }
 
 fn draw_thing(edit picture: Picture, thing: Thing, y: Int, feet: Feet) {
+  // It's drawn once, in its place, and on the ground unless it's a lifted shoe. Only one side is
+  // ever lifted, so no commuter is seen with both feet in the air.
+  claim Picture.stand.calls.size == 1
+  claim before Picture.stand(_, _, middle, sole, _, _) {
+    is_lifted = thing.kind is :shoe(side) and feet.of(side).stance == :lifted
+    middle == screen_x(thing.x) and sole == if is_lifted { y - lift_height / pixel } else { y }
+  }
+
   x = screen_x(thing.x)
   half_width = thing.kind.half_width() / pixel
   picture.fill(x - half_width, y - 1, 2 * half_width, 3, :dusk)
