@@ -28,12 +28,13 @@ pub fn letters(picture: Picture, left: Int, top: Int, width: Int, height: Int) -
   })
 }
 
-// Whether these letters have every pixel of a sprite that's their size.
+// Whether these letters have every pixel of a sprite that's their size. A ? matches any color.
 pub fn look_like(lines: [Text], sprite: Sprite, tint: Color, is_flipped: Bool = false) -> Bool {
   for run in sprite.runs {
     for x in run.x..run.x + run.width {
       column = if is_flipped { sprite.width - 1 - x } else { x }
-      if lines[run.y][column] != (run.color else tint).letter { return false }
+      letter = lines[run.y][column]
+      if letter != '?' and letter != (run.color else tint).letter { return false }
     }
   }
 

@@ -1,3 +1,4 @@
+import ../hands { random_keys }
 import ../rules/coin { Coin, Hit }
 import ../rules/feet { Stance }
 import ../rules/row { Thing }
@@ -35,15 +36,40 @@ test "holding a key draws all of that side's shoes in the air, and the rival's o
   }
 }
 
-// Whether all of a thing is on the screen, with its sole on this line. Its place and size are
-// written out, so as not to share a mistake with the drawing.
-fn shows_whole(picture: Picture, thing: Thing, sole: Int) -> Bool {
+// These two places on the screen are written out, so as not to share a mistake with the drawing.
+fn tread_line(play: Play, step: Int) -> Int { 104 + 58 * step - play.scroll() }
+
+fn coin_middle(play: Play) -> (Int, Int) {
+  coin = play.game.fall.coin
+  (208 + coin.x / 100, tread_line(play, coin.step) - coin.height / 100 - 5)
+}
+
+// The box that stands on `x` and `sole`, with a ? for each pixel that the coin may cover.
+fn box_at(picture: Picture, play: Play, x: Int, sole: Int, width: Int, height: Int) -> List<Text> {
+  (left, top) = (x - width / 2, sole - height)
+  (coin_x, coin_y) = coin_middle(play)
+  var lines = List<Text>()
+  for down, line in letters(picture, left, top, width, height) {
+    var masked = ""
+    for across, letter in line.bytes {
+      is_covered = -6 <= left + across - coin_x < 6 and -6 <= top + down - coin_y < 6
+      masked.push_char(if is_covered { '?' } else { Char(letter) })
+    }
+
+    lines.push(masked)
+  }
+
+  lines
+}
+
+// Whether all of a thing is on the screen, with its sole on this line, and only the coin in front.
+fn shows_whole(picture: Picture, play: Play, thing: Thing, sole: Int) -> Bool {
   x = 208 + thing.x / 100
   match thing.kind {
-    :briefcase => look_like(letters(picture, x - 10, sole - 16, 20, 16), wardrobe.briefcase, :tan)
-    :trolley => look_like(letters(picture, x - 8, sole - 24, 16, 24), wardrobe.trolley, :cream)
+    :briefcase => look_like(box_at(picture, play, x, sole, 20, 16), wardrobe.briefcase, :tan)
+    :trolley => look_like(box_at(picture, play, x, sole, 16, 24), wardrobe.trolley, :cream)
     :shoe(side) => {
-      lines = letters(picture, x - 11, sole - 10, 22, 10)
+      lines = box_at(picture, play, x, sole, 22, 10)
       tint: Color = if side == :left { :red } else { :blue }
       wardrobe.shoes.any(shoe => look_like(lines, shoe, tint, is_flipped: side == :left))
     }
@@ -76,12 +102,12 @@ test "in every stance, each commuter is drawn standing on at least one foot" {
       step = if coin_step < 9 { coin_step + 1 } else { coin_step - 2 }
       if play.game.fall.coin.outcome() is not none { continue }
       picture = draw(play, phase)
-      tread = 104 + 58 * step - play.scroll()
+      tread = tread_line(play, step)
       for thing in play.game.fall.crowd[step].things {
         :shoe(side) = thing.kind else continue
         is_lifted = feet.of(side).stance == :lifted
-        expect shows_whole(picture, thing, tread) == not is_lifted
-        expect shows_whole(picture, thing, tread - 16) == is_lifted
+        expect shows_whole(picture, play, thing, tread) == not is_lifted
+        expect shows_whole(picture, play, thing, tread - 16) == is_lifted
 
         // A standing leg reaches down to its shoe. A lifted one's sock may be under a long coat.
         ankle = color_at(picture, 208 + thing.x / 100 - 5 * side.sign, tread - 12)
@@ -133,6 +159,62 @@ test "whenever the coin is steered, the frame shows what it hit" {
   }
 
   expect turns > 30
+}
+
+// Checks that the frame shows the coin against what has just steered it, and says what that is.
+fn seen_to_hit(play: Play, step: Int) -> Text {
+  picture = draw(play, :playing)
+  (x, y) = coin_middle(play)
+  tread = tread_line(play, step)
+  expect [-6, -5, 4, 5].map(down => color_at(picture, x, y + down)?.letter else '.') == "kggk".bytes
+  match play.game.fall.coin.hit {
+    some(:wall) => {
+      expect x is 25 | 391
+
+      // The hit's own sparks cover the wall's edge here, so station.tests says where that is.
+      expect letters(picture, if x == 25 { 6 } else { 402 }, y, 8, 1) == ["ktcttttk"]
+      "wall"
+    }
+    some(:drum) => {
+      skin = letters(picture, if x < 208 { 20 } else { 336 }, tread + 1, 60, 1)[0]
+      expect (x - 208).abs() >= 128 and skin.starts_with("kt") and skin.ends_with("tk")
+      "drum"
+    }
+    some(:thing(thing) | :bumper(thing)) => {
+      expect shows_whole(picture, play, thing, tread)
+      (name, half_width, height) = match thing.kind {
+        :shoe(_) => ("shoe", 11, 10)
+        :briefcase => ("briefcase", 10, 14)
+        :trolley => ("trolley", 8, 22)
+      }
+
+      expect (x - 208 - thing.x / 100).abs() <= half_width + 5 and y + 5 >= tread - height
+      name
+    }
+    some(:knock(shoe)) => {
+      expect shows_whole(picture, play, shoe, tread)
+      expect (x - 208 - shoe.x / 100).abs() <= 27 and y + 5 >= tread - 16
+      "stamp"
+    }
+    else => panic("the coin turned by itself")
+  }
+}
+
+test "however two people play, the coin is seen to meet the whole of what steers it" {
+  set_time_limit(120s)
+  var seen = Set<Text>()
+  for seed in 1..=12 {
+    var play = Play(seed, Both { left: none, right: none })
+    for keys in random_keys(seed, 10_000) {
+      before = copy play.game.fall.coin
+      play.tick(keys)
+      if before.outcome() is none and play.game.fall.coin.speed != before.speed {
+        seen.add(seen_to_hit(play, before.step))
+      }
+    }
+  }
+
+  for name in ["wall", "drum", "shoe", "briefcase", "trolley", "stamp"] { expect seen.has(name) }
 }
 
 test "the scoreboard has a gold coin for each one in a hat, on that hat's side" {
