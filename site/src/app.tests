@@ -16,6 +16,7 @@ FakeSpeaker is Speaker {
 const ready: List<Text> = ["Hold to lift", "Hold to lift"]
 const left_up: List<Text> = ["Let go to stamp", "Pinned"]
 const right_up: List<Text> = ["Pinned", "Let go to stamp"]
+const tied: List<Text> = ["A tie! Press again", "A tie! Press again"]
 
 const red = TestColor { r: 245, g: 72, b: 79, a: 255 }
 const blue = TestColor { r: 51, g: 189, b: 240, a: 255 }
@@ -75,7 +76,59 @@ test "holding too long leaves you helpless, and your rival free" {
 test "pressing together lifts nobody, in either order" {
   tab = start_match()
   for key in each(["a", "l"], ["l", "a"]) { tab.key_down(key) }
-  expect advice(tab) == ["A tie! Press again", "A tie! Press again"]
+  expect advice(tab) == tied
+}
+
+test "after a tie, the canvas shows both of a commuter's shoes on the step" {
+  tab = start_match()
+  tab.key_down("a")
+  tab.key_down("l")
+  expect advice(tab, after: 500ms) == tied
+  expect pixel(tab, 237, 158) == red and pixel(tab, 257, 158) == blue
+}
+
+test "in slow motion too, pressing together lifts nobody, and either player can then lift" {
+  set_time_limit(120s)
+  (first, second, pad) = each(("a", "l", 1), ("l", "a", 0))
+  tab = start_match()
+  tab.set_frame_rate(10)
+
+  // An untouched coin reaches the slow steps after 11 seconds.
+  wait(12s)
+  tab.key_down(first)
+  tab.key_down(second)
+  expect advice(tab, after: 1s) == tied
+  tab.key_up(second)
+  wait(200ms)
+  tab.key_down(second)
+
+  // At full speed, a lift this long would have ended in a teeter.
+  said = advice(tab, after: 2s)
+  expect said[pad] == "Let go to stamp" and said[1 - pad] == "A tie! Press again"
+}
+
+test "a finger ties with a key, and with another finger" {
+  tab = start_match()
+  tab.finger_down(css(".pad.right"), 9.0, 9.0, finger: 1)
+  if each(true, false) {
+    tab.key_down("a")
+  } else {
+    tab.finger_down(css(".pad.left"), 9.0, 9.0, finger: 2)
+  }
+
+  expect advice(tab) == tied
+}
+
+test "keys that are taken hold of during a pause tie, whichever came first" {
+  tab = start_match()
+  tab.press("escape")
+  for key in each(["a", "l"], ["l", "a"]) {
+    tab.key_down(key)
+    wait(300ms)
+  }
+
+  tab.press("escape")
+  expect advice(tab) == tied
 }
 
 test "two fingers hold the two pads, and an interrupted touch lets go" {

@@ -1,4 +1,6 @@
 import ./art/picture { screen_height }
+import ./hands { random_keys }
+import ./rules/stairs { concourse }
 
 const neither = Both { left: false, right: false }
 
@@ -36,4 +38,44 @@ test "the camera keeps a falling coin in view" {
       expect 40 <= layout.coin_bottom(coin) - play.scroll() <= screen_height - 30
     }
   }
+}
+
+fn hold(edit controls: Controls, side: Side, is_held: Bool) {
+  if is_held { controls.press(:key(side.name), side) } else { controls.release(:key(side.name)) }
+}
+
+test "on every step, presses in the same frame or up to 30 ms apart are a tie" {
+  var play = two_people(), controls = Controls()
+  step = each(0..=concourse)
+  while play.game.fall.coin.step < step { play.tick(neither) }
+  first = each(Side.left, Side.right)
+  hold(edit controls, first, true)
+  _ = play.advance(each(0.0, 16.0, 30.0), edit controls)
+  hold(edit controls, first.rival(), true)
+  for _ in 0..3 { _ = play.advance(100.0, edit controls) }
+  expect play.game.fall.feet.left.stance == :jammed and play.game.fall.feet.right.stance == :jammed
+}
+
+// The proofs count in ticks, so this covers the frames and the slow motion that hand the ticks out.
+test "frame by frame, two people who trade keys see the same match in the mirror" (seed: Seed) {
+  var one = Play(seed, Both { left: none, right: none }), controls = Controls()
+  var other = Play(seed, Both { left: none, right: none }), traded = Controls()
+  for frame, keys in random_keys(seed, 2500) {
+    if one.game.is_over() { break }
+    for side in Side.all {
+      hold(edit controls, side, keys.of(side))
+      hold(edit traded, side, keys.of(side.rival()))
+    }
+
+    ms = [16.7, 4.0, 33.3, 7.0, 120.0][frame % 5]
+    _ = one.advance(ms, edit controls)
+    _ = other.advance(ms, edit traded)
+    (fall, mirror) = (one.game.fall, other.game.fall)
+    expect one.ticks == other.ticks and one.scroll() == other.scroll()
+    expect fall.feet == mirror.feet.swapped() and fall.coin.x == -mirror.coin.x
+    expect fall.aim(:left) == mirror.aim(:right)?.rival()
+    expect one.game.score(:left) == other.game.score(:right)
+  }
+
+  expect one.game.outcomes.size >= 2
 }

@@ -33,3 +33,16 @@ test "three coins win, and then no more fall" {
   expect game.outcomes == [:hat(side), :hat(side), :hat(side)]
   expect game.winner() == side and game.is_over()
 }
+
+test "a key that's still held when the next coin comes is a fresh press" {
+  var game = Game(1)
+  while game.outcomes.is_empty() { game.tick(neither) }
+  game.tick(Both { left: true, right: true })
+  while game.coin_number() == 1 {
+    expect game.fall.feet.left.stance == :jammed
+    game.tick(Both { left: true, right: false })
+  }
+
+  for _ in 0..5 { game.tick(Both { left: true, right: false }) }
+  expect game.fall.feet.left.is_up()
+}
