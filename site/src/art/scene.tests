@@ -176,8 +176,11 @@ fn seen_to_hit(play: Play, step: Int) -> Text {
       "wall"
     }
     some(:drum) => {
-      skin = letters(picture, if x < 208 { 20 } else { 336 }, tread + 1, 60, 1)[0]
-      expect (x - 208).abs() >= 128 and skin.starts_with("kt") and skin.ends_with("tk")
+      expect (x - 208).abs() >= 128
+
+      // Sparks may cross the drum's rim, so its width is read from its shell.
+      shell = letters(picture, if x < 208 { 20 } else { 336 }, tread + 16, 60, 1)[0]
+      expect (shell[..2], shell[58..]) == if x < 208 { ("kr", "rk") } else { ("kb", "bk") }
       "drum"
     }
     some(:thing(thing) | :bumper(thing)) => {
