@@ -73,6 +73,18 @@ test "holding too long leaves you helpless, and your rival free" {
   expect advice(tab) == ["Helpless!", "Let go to stamp"]
 }
 
+test "either player, by holding while pinned, goes up when the rival comes down" {
+  (first, second, lifted) = each(("a", "l", right_up), ("l", "a", left_up))
+  tab = start_match()
+  for key in [first, second] {
+    tab.key_down(key)
+    wait(200ms)
+  }
+
+  tab.key_up(first)
+  expect advice(tab) == lifted
+}
+
 test "pressing together lifts nobody, in either order" {
   tab = start_match()
   for key in each(["a", "l"], ["l", "a"]) { tab.key_down(key) }

@@ -7,7 +7,7 @@ pub type Grip = key(code: Text) | pointer(id: Int)
 const neither = Both { left: false, right: false }
 
 pub type Controls {
-  grips: Map<Grip, Side> = Map(),
+  pub readonly grips: Map<Grip, Side> = Map(),
   fresh: Both<Bool> = neither,  // These sides have been pressed since the last tick.
 }
 

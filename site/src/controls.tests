@@ -20,3 +20,9 @@ test "a side is held until its last key or finger is let go" {
 expect side_of_key("A", "KeyQ") == Side.left
 expect side_of_key("д", "KeyL") == Side.right
 expect side_of_key("s", "KeyS") is none
+
+test "each side has its letter in either case, its letter's place and its arrow" {
+  (side, letter, arrow) = each((Side.left, "A", "ArrowLeft"), (Side.right, "L", "ArrowRight"))
+  expect side_of_key(letter, "KeyP") == side and side_of_key(letter.lower_ascii(), "KeyP") == side
+  expect side_of_key("q", "Key{letter}") == side and side_of_key(arrow, arrow) == side
+}

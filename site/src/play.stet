@@ -54,6 +54,7 @@ pub fn Play.advance(edit self, ms: F64, edit controls: Controls) -> List<Cue> {
   claim before Play.tick(_, keys) { last Controls.for_tick returned held and keys == held }
   claim if succeeds { Play.tick.calls.size == Controls.for_tick.calls.size }
   claim never uses Game.tick except [Play.tick]
+  claim controls.grips == old controls.grips
 
   var cues = List<Cue>()
   @unspent_ms += ms.clamp(0.0, longest_frame_ms)

@@ -51,9 +51,18 @@ pub fn quit() {
   go_to(:title)
 }
 
-pub fn press(grip: Grip, side: Side) { @held.press(grip, side) }
+pub fn press(grip: Grip, side: Side) {
+  // Nothing that's going on in the match keeps a press from the controls.
+  claim Controls.press(_, grip, side) called
 
-pub fn release(grip: Grip) { @held.release(grip) }
+  @held.press(grip, side)
+}
+
+pub fn release(grip: Grip) {
+  claim Controls.release(_, grip) called
+
+  @held.release(grip)
+}
 
 pub fn advance(ms: F64) {
   if @phase == :paused { return }
