@@ -53,6 +53,13 @@ fn outcome_at(x: Int) -> Outcome {
 
 // Where the coin has ended up, or none if it's still on its way.
 pub fn Coin.outcome(self) -> Outcome? {
+  // A coin counts for whatever it's lying in.
+  spec has_landed = @step == concourse and @height == 0
+  claim (result == Outcome.drain) == (has_landed and -drain_edge < @x < drain_edge)
+  claim every side: Side {
+    (result == Outcome.hat(side)) == (has_landed and drain_edge <= side.sign * @x <= hat_edge)
+  }
+
   if @step == concourse and @height == 0 and @x.abs() <= hat_edge { outcome_at(@x) } else { none }
 }
 

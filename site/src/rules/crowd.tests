@@ -6,6 +6,24 @@ test "a seed always gathers the same crowd, and another seed or coin gathers ano
   expect gather(7, 0) != gather(7, 1)
 }
 
+// A player may keep a number that they like, so a change that moves these should be meant.
+test "a number brings back the crowds that it has always had" {
+  expect gather(12, 0)[1].things.map(thing => thing.x / pixel).sorted()
+    == [-158, -122, -57, -21, 21, 57, 122, 158]
+  expect [(1, 0), (12, 1), (9999, 4)].map(((seed, number)) => fingerprint(gather(seed, number)))
+    == [391860, 357956, 422368]
+}
+
+// This changes if anything moves or is replaced, but not if a row is only listed in another order.
+fn fingerprint(crowd: Crowd) -> Int {
+  var total = 0
+  for step, row in crowd {
+    total += step * row.things.sum(thing => thing.x.abs() / pixel * thing.kind.height() / pixel)
+  }
+
+  total
+}
+
 test "the coin fits between any two things, and beside each wall" (seed: Seed, number: u8) {
   for row in gather(seed, number) {
     var edge = -wall
