@@ -1,5 +1,9 @@
 import test_tabs { BrowserTab, TestColor, becomes_true, css, open_tab, wait }
+import ./art/color { Color }
 import ./art/picture { screen_width }
+import ./art/pixels
+import ./art/scene
+import ./rules/side { Both }
 import ./speaker { Speaker }
 import ./tunes { Note }
 
@@ -62,6 +66,28 @@ test "the canvas shows the coin, and a left shoe leaving the first step" {
   wait(200ms)
   expect pixel(tab, 237, 158) != red and pixel(tab, 237, 142) == red
   expect pixel(tab, 179, 158) == blue
+}
+
+test "the canvas has the picture that the other tests read, in all eight colors" {
+  set_time_limit(120s)
+  tab = start_match()
+  tab.press("escape")
+  wait(100ms)
+  picture = scene.draw(Play(12, Both { left: none, right: none }), :paused)
+  for color in Color.all {
+    // These are the blocks whose last pixel is on the screen, with nothing in front of it.
+    var corners = List<(Int, Int)>()
+    for block in picture.blocks.filter(block => block.color == color) {
+      (x, y) = (block.x + block.width - 1, block.y + block.height - 1)
+      if x < 416 and y < 264 and pixels.color_at(picture, x, y) == color { corners.push((x, y)) }
+    }
+
+    for sample in 0..8 {
+      (x, y) = corners[sample * (corners.size - 1) / 7]
+      seen = pixel(tab, x, y)
+      expect "#{seen.r.hex(2)}{seen.g.hex(2)}{seen.b.hex(2)}" == color.css and seen.a == 255
+    }
+  }
 }
 
 test "holding too long leaves you helpless, and your rival free" {

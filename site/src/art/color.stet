@@ -13,6 +13,8 @@ pub table Color | letter: u8 | css: Str {
   blue          | 'b'        | "#33bdf0"
 }
 
+expect Set.of(Color.all.map(color => color.letter)).size == 8 and Color.all.size == 8
+
 pub fn of_side(side: Side) -> Color {
   if side == :left { :red } else { :blue }
 }

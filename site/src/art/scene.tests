@@ -1,5 +1,6 @@
 import ../hands { random_keys }
 import ../rules/coin { Coin, Hit }
+import ../rules/crowd { Seed }
 import ../rules/feet { Stance }
 import ../rules/row { Thing }
 import ../rules/side { Both, Side }
@@ -121,6 +122,22 @@ test "in every stance, each commuter is drawn standing on at least one foot" {
 
     // A teeter wears off before the rival could have one.
     expect seen.has((stance, stance)) == (stance is not :tensing | :lifted | :helpless)
+  }
+}
+
+test "everything on the coin's step is in full view by the time that the coin could hit it" (
+  seed: Seed,
+) {
+  var play = Play(seed, Both { left: none, right: none })
+  for step in 1..=9 {
+    while play.game.fall.coin.step < step or play.game.fall.coin.height > 2200 {
+      play.tick(neither)
+    }
+
+    picture = draw(play, :playing)
+    for thing in play.game.fall.crowd[step].things {
+      expect shows_whole(picture, play, thing, tread_line(play, step))
+    }
   }
 }
 
