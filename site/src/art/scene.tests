@@ -273,6 +273,46 @@ test "an arrow shows where a stamp would send the coin, only while feet are up a
   expect play.game.fall.coin.speed * side.sign > 0
 }
 
+test "an arrow points where the stamp then sends the coin, in that hat's color, even the rival's" {
+  var seen = Set<(Side, Side)>()
+  for seed in 1..=4 {
+    var play = Play(seed, Both { left: none, right: none })
+    for keys in random_keys(seed, 4000) {
+      play.tick(keys)
+      fall = play.game.fall
+      knocked = fall.after(neither).coin
+      some(:knock(shoe)) = knocked.hit else continue
+      :shoe(lifter) = shoe.kind else continue
+
+      // The coin moves once more before the stamp, which could take it into reach or past the
+      // middle.
+      if not (100 < (fall.coin.x - shoe.x).abs() < 2600) or fall.coin.height > 1600 { continue }
+      toward: Side = if knocked.speed < 0 { :left } else { :right }
+      var arrow = Picture { scroll: play.scroll() }
+      money.draw_aim(edit arrow, fall)
+      tip = coin_middle(play).0 + toward.sign * 7
+      expect color_at(arrow, tip, tread_line(play, fall.coin.step) + 10) == color.of_side(toward)
+      seen.add((lifter, toward))
+    }
+  }
+
+  expect seen.size == 4
+}
+
+test "both sides get the same warning of a teeter" {
+  ticks = each(40, 110, 140, 160)
+  (left, right) = (after_holding(:left, ticks), after_holding(:right, ticks))
+  left_bar = letters(draw(left, :playing), 86, 7, 72, 1)[0]
+  right_bar = letters(draw(right, :playing), 258, 7, 72, 1)[0]
+  expect left_bar.replace("r", "b").bytes.reversed() == right_bar.bytes
+
+  // The last block that's drawn is on a coat, which leans as the crowd wobbles.
+  var left_legs = Picture {}, right_legs = Picture {}
+  throng.draw_legs(edit left_legs, left.game.fall, 9)
+  throng.draw_legs(edit right_legs, right.game.fall, 9)
+  expect left_legs.blocks.last() == right_legs.blocks.last()
+}
+
 test "only pinned shoes light up" {
   // These pixels are just under the two shoes beside the coin's path on the first step.
   picture = draw(after_holding(:left, 30), :playing)
