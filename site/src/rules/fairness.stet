@@ -4,8 +4,9 @@
 // Left can win a coin from a crowd, there's exactly one way that Right can.
 import ./coin { Coin, Hit, Outcome }
 import ./crowd { Crowd }
-import ./feet { Feet }
+import ./feet { Feet, Stamp }
 import ./game { Fall, Game }
+import ./row { Row }
 import ./side { Both, Side }
 
 // Presses that come together lift nobody.
@@ -25,23 +26,42 @@ fn mirrored_hit(hit: Hit) -> Hit {
   }
 }
 
+fn mirrored_stamp(stamp: Stamp) -> Stamp { Stamp { ..stamp, side: stamp.side.rival() } }
+
+spec fn are_mirrored_coins(one: Coin, other: Coin) -> Bool {
+  one.x == -other.x
+    and one.speed == -other.speed
+    and one == Coin { ..other, x: one.x, speed: one.speed, hit: other.hit.map(mirrored_hit) }
+}
+
 spec fn are_mirrored(one: Fall, other: Fall) -> Bool {
   one.crowd == other.crowd
     and one.feet == other.feet.swapped()
-    and one.coin.x == -other.coin.x
-    and one.coin.speed == -other.coin.speed
-    and one.coin == Coin {
-      ..other.coin,
-      x: one.coin.x,
-      speed: one.coin.speed,
-      hit: other.coin.hit.map(mirrored_hit),
-    }
+    and are_mirrored_coins(one.coin, other.coin)
+}
+
+proof fn the_coin_is_fair(one: Coin, other: Coin, row: Row, feet: Feet, stamp: Stamp?) {
+  require are_mirrored_coins(one, other)
+  claim if one.next(row, feet.swapped(), stamp.map(mirrored_stamp)) returns next {
+    if other.next(row, feet, stamp) returns mirror { are_mirrored_coins(next, mirror) }
+  }
 }
 
 // This holds in any state, with any keys, including both at once.
 pub proof fn each_tick_is_fair(one: Fall, other: Fall, keys: Both<Bool>) {
   require are_mirrored(one, other)
   claim are_mirrored(one.after(keys), other.after(keys.swapped()))
+
+  prove one.feet.next(keys) == other.feet.next(keys.swapped()).swapped()
+  prove one.feet.stamp(keys) == other.feet.stamp(keys.swapped()).map(mirrored_stamp)
+
+  the_coin_is_fair(
+    one.coin,
+    other.coin,
+    other.crowd[other.coin.step],
+    other.feet.next(keys.swapped()),
+    other.feet.stamp(keys.swapped()),
+  )
 }
 
 spec fn leads_to(before: Fall, keys: Both<Bool>, after: Fall) -> Bool {
