@@ -50,7 +50,7 @@ pub fn Play.scroll(self) -> Int { (@camera + pixel / 2) / pixel }
 
 // Runs as many ticks as fit in the time that has passed, and returns what happened in them.
 pub fn Play.advance(edit self, ms: F64, edit controls: Controls) -> List<Cue> {
-  // Each tick gets its own reading of the controls, and only a tick changes the game.
+  // Each tick gets its own reading of the controls, and no key or finger is let go here.
   claim before Play.tick(_, keys) { last Controls.for_tick returned held and keys == held }
   claim if succeeds { Play.tick.calls.size == Controls.for_tick.calls.size }
   claim never uses Game.tick except [Play.tick]

@@ -52,6 +52,7 @@ pub proof fn each_tick_is_fair(one: Fall, other: Fall, keys: Both<Bool>) {
   require are_mirrored(one, other)
   claim are_mirrored(one.after(keys), other.after(keys.swapped()))
 
+  // The feet and their stamp are mirrored, and so the coin is.
   prove one.feet.next(keys) == other.feet.next(keys.swapped()).swapped()
   prove one.feet.stamp(keys) == other.feet.stamp(keys.swapped()).map(mirrored_stamp)
 
