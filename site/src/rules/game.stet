@@ -64,6 +64,7 @@ fn coins_in(outcomes: [Outcome], side: Side) -> Int {
 
 pub fn Game.new(seed: Seed) -> Game {
   claim result.fall == Fall { crowd: crowd.gather(seed, 0) } and result.outcomes.is_empty()
+  claim result.seed == seed
 
   Game { seed, fall: Fall { crowd: crowd.gather(seed, 0) } }
 }
@@ -100,6 +101,8 @@ pub fn Game.tick(edit self, keys: Both<Bool>) {
   claim if old @fall.coin.outcome() is none or @fall.coin.outcome() is not none {
     @fall == (old @fall).after(keys)
   }
+
+  claim @seed == old @seed
 
   is_resting = @winner() is not none or @fall.coin.outcome() is not none
   @fall.tick(keys)
