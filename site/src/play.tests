@@ -56,6 +56,16 @@ test "on every step, presses in the same frame or up to 30 ms apart are a tie" {
   expect play.game.fall.feet.left.stance == :jammed and play.game.fall.feet.right.stance == :jammed
 }
 
+test "two presses tie when one comes just before a long frame and the other just after it" {
+  var play = two_people(), controls = Controls()
+  for side in Side.all {
+    hold(edit controls, side, true)
+    _ = play.advance(50.0, edit controls)
+  }
+
+  expect play.game.fall.feet.left.stance == :jammed and play.game.fall.feet.right.stance == :jammed
+}
+
 // The proofs count in ticks, so this covers the frames and the slow motion that hand the ticks out.
 test "frame by frame, two people who trade keys see the same match in the mirror" (seed: Seed) {
   var one = Play(seed, Both { left: none, right: none }), controls = Controls()
