@@ -1,6 +1,6 @@
 import ./art/picture { screen_height }
 import ./hands { random_keys }
-import ./rules/stairs { concourse }
+import ./rules/stairs { Step, concourse }
 
 const neither = Both { left: false, right: false }
 
@@ -64,6 +64,49 @@ test "two presses tie when one comes just before a long frame and the other just
   }
 
   expect play.game.fall.feet.left.stance == :jammed and play.game.fall.feet.right.stance == :jammed
+}
+
+// These are in milliseconds.
+type FrameLength = Int where 1 <= it <= 150
+type Delay = Int where 0 <= it <= 200
+
+// What the feet do when `first` presses `start` ms into a step, and the rival `gap` ms after that.
+// As in a browser, a key can go down at any time between two frames, whose lengths take turns.
+fn race(step: Step, frames: [FrameLength], first: Side, start: Int, gap: Int) -> List<Cue> {
+  var play = two_people(), controls = Controls(), cues = List<Cue>(), frame = 0, last_frame = 0
+  while play.game.fall.coin.step < step { play.tick(neither) }
+  for now in 0..=start + gap + 300 {
+    if now == start { hold(edit controls, first, true) }
+    if now - last_frame == frames[frame % frames.size] {
+      cues.append(play.advance(F64(now - last_frame), edit controls))
+      frame += 1
+      last_frame = now
+    }
+
+    if now == start + gap { hold(edit controls, first.rival(), true) }
+  }
+
+  cues.filter(cue => cue is :tie | :lift(_))
+}
+
+test "presses up to 30 ms apart are a tie, wherever the frames fall" (
+  step: Step,
+  frames: [FrameLength; 4],
+  first: Side,
+  start: Delay,
+) {
+  for gap in [0, 1, 15, 30] { expect race(step, frames, first, start, gap) == [:tie] }
+}
+
+// That's five ticks of slow motion: one to read the key, and four to tie.
+test "a press that's 105 ms and two frames ahead wins, wherever the frames fall" (
+  step: Step,
+  frames: [FrameLength; 4],
+  first: Side,
+  start: Delay,
+) {
+  gap = 105 + 2 * (frames.max() else panic("there are four"))
+  expect race(step, frames, first, start, gap) == [:lift(first)]
 }
 
 // The proofs count in ticks, so this covers the frames and the slow motion that hand the ticks out.
