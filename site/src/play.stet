@@ -18,6 +18,9 @@ const slow_tick_ms = 2.5 * tick_ms
 // After a frame that took longer than this, the game carries on from where the players last saw it.
 const longest_frame_ms = 100.0
 
+// However the frames fall, a rival has at least this long to tie.
+const tie_ms = 30.0
+
 // In each tick, the camera covers one part in this many of the way to where it's going.
 const camera_lag = 28
 
@@ -29,6 +32,7 @@ pub type Play {
   robots: Both<Robot?>,
   camera: Int = 0,  // This is the scroll, in hundredths of a pixel.
   unspent_ms: F64 = 0.0,
+  tensed_ms: F64 = 0.0,  // This counts from the frame in which feet last tensed.
 }
 
 // A side that has no skill is played by a person.
@@ -57,14 +61,23 @@ pub fn Play.advance(edit self, ms: F64, edit controls: Controls) -> List<Cue> {
   claim controls.grips == old controls.grips
 
   var cues = List<Cue>()
-  @unspent_ms += ms.clamp(0.0, longest_frame_ms)
-  while @unspent_ms >= @next_tick_ms() {
+  frame_ms = ms.clamp(0.0, longest_frame_ms)
+  @unspent_ms += frame_ms
+  @tensed_ms += frame_ms
+  while @unspent_ms >= @next_tick_ms() and not @is_waiting_for_a_tie() {
     @unspent_ms -= @next_tick_ms()
     @tick(controls.for_tick())
     cues.extend(@latest_cues)
+    if Side.all.any(side => @game.fall.feet.of(side).has_just(:tensing)) { @tensed_ms = 0.0 }
   }
 
   cues
+}
+
+// A frame's ticks run all at once, so they could use up a rival's time to tie in an instant. The
+// tick that lifts waits for the clock, and a later frame catches up.
+fn Play.is_waiting_for_a_tie(self) -> Bool {
+  @tensed_ms <= tie_ms and Side.all.any(side => @game.fall.feet.of(side).is_about_to_lift())
 }
 
 fn Play.next_tick_ms(self) -> F64 {

@@ -13,6 +13,14 @@ test "a second is 120 ticks at any frame rate" {
   expect play.ticks == 120
 }
 
+test "waiting for a tie loses no time" {
+  frames = each(10, 60, 144)
+  var play = two_people(), controls = Controls()
+  hold(edit controls, :left, true)
+  for _ in 0..frames { _ = play.advance(1001.0 / F64(frames), edit controls) }
+  expect play.ticks == 120 and play.game.fall.feet.left.age == 115
+}
+
 test "a second is 48 ticks in slow motion" {
   var play = two_people(), controls = Controls()
   while not play.game.fall.is_slow() { play.tick(neither) }

@@ -26,6 +26,9 @@ pub fn Foot.is_up(self) -> Bool { @stance == :lifted }
 
 pub fn Foot.has_just(self, stance: Stance) -> Bool { @stance == stance and @age == 0 }
 
+// Whether the coming tick is the rival's last chance to tie.
+pub fn Foot.is_about_to_lift(self) -> Bool { @stance == :tensing and @age + 1 >= tie_ticks }
+
 fn Foot.wants_to_lift(self, is_held: Bool) -> Bool {
   @stance == :tensing or (@stance == :planted and is_held)
 }
@@ -34,7 +37,7 @@ fn Foot.next_stance(self, is_held: Bool, is_pinned: Bool, is_tied: Bool) -> Stan
   if is_tied { return :jammed }
   match @stance {
     :planted if is_held and not is_pinned => :tensing
-    :tensing if @age + 1 >= tie_ticks => :lifted
+    :tensing if @is_about_to_lift() => :lifted
     :lifted if not is_held and @age >= shortest_lift => :stamping
     :lifted if @age == longest_lift => :helpless
     :stamping if @age >= stamp_ticks => :planted
