@@ -145,6 +145,31 @@ test "in slow motion too, pressing together lifts nobody, and either player can 
   expect said[pad] == "Let go to stamp" and said[1 - pad] == "A tie! Press again"
 }
 
+test "in slow motion, a tap stamps even though the key is soon pressed again" {
+  set_time_limit(120s)
+  tab = start_match()
+  tab.set_frame_rate(10)
+  wait(12s)
+  tab.key_down("a")
+  wait(60ms)
+  tab.key_up("a")
+  wait(180ms)
+  tab.key_down("a")
+  expect advice(tab, after: 300ms) == ["Stamp!", "Hold to lift"]
+}
+
+test "letting go and pressing again within a frame ends a tie, and stamps" {
+  tab = start_match()
+  tab.key_down("a")
+  tab.key_down("l")
+  expect advice(tab) == tied
+  for said in ["Let go to stamp", "Stamp!"] {
+    tab.key_up("a")
+    tab.key_down("a")
+    expect advice(tab)[0] == said
+  }
+}
+
 test "a finger ties with a key, and with another finger" {
   tab = start_match()
   tab.finger_down(css(".pad.right"), 9.0, 9.0, finger: 1)
