@@ -17,6 +17,33 @@ test "a side is held until its last key or finger is let go" {
   expect not controls.for_tick().left
 }
 
+type Finger = Int where 0 <= it <= 1
+type Move = down(Side, Finger) | up(Side, Finger) | tick
+
+fn grip_of(side: Side, finger: Finger) -> Grip { :pointer(2 * finger + Int(side)) }
+
+test "the rules hear each time that a side is taken hold of or let go, and nothing else" (
+  moves: List<Move>,
+  side: Side,
+) {
+  var controls = Controls(), done: List<Bool> = [false], heard: List<Bool> = [false]
+  for move in moves + List.filled(moves.size, Move.tick) {
+    match move {
+      :down(whose, finger) => controls.press(grip_of(whose, finger), whose)
+      :up(whose, finger) => controls.release(grip_of(whose, finger))
+      :tick => {
+        is_down = controls.for_tick().of(side)
+        if heard.last() != is_down { heard.push(is_down) }
+      }
+    }
+
+    is_held = controls.grips.values().has(side)
+    if done.last() != is_held { done.push(is_held) }
+  }
+
+  expect heard == done
+}
+
 expect side_of_key("A", "KeyQ") == Side.left
 expect side_of_key("д", "KeyL") == Side.right
 expect side_of_key("s", "KeyS") is none

@@ -78,23 +78,26 @@ test "two presses tie when one comes just before a long frame and the other just
 type FrameLength = Int where 1 <= it <= 150
 type Delay = Int where 0 <= it <= 200
 
-// What the feet do when `first` presses `start` ms into a step, and the rival `gap` ms after that.
-// As in a browser, a key can go down at any time between two frames, whose lengths take turns.
-fn race(step: Step, frames: [FrameLength], first: Side, start: Int, gap: Int) -> List<Cue> {
+// What the feet do when each side's key goes down and up by turns, at these times after the coin
+// reaches a step. As in a browser, that can be anywhere between two frames.
+fn footwork(step: Step, frames: [FrameLength], changes: [(Int, Side)]) -> List<Cue> {
   var play = two_people(), controls = Controls(), cues = List<Cue>(), frame = 0, last_frame = 0
   while play.game.fall.coin.step < step { play.tick(neither) }
-  for now in 0..=start + gap + 300 {
-    if now == start { hold(edit controls, first, true) }
+  for now in 0..=changes[changes.size - 1].0 + 600 {
     if now - last_frame == frames[frame % frames.size] {
       cues.append(play.advance(F64(now - last_frame), edit controls))
       frame += 1
       last_frame = now
     }
 
-    if now == start + gap { hold(edit controls, first.rival(), true) }
+    for (time, side) in changes {
+      if time == now {
+        hold(edit controls, side, not controls.grips.has(:key(side.name)))
+      }
+    }
   }
 
-  cues.filter(cue => cue is :tie | :lift(_))
+  cues.filter(cue => cue is :tie | :lift(_) | :stamp(_))
 }
 
 test "presses up to 30 ms apart are a tie, wherever the frames fall" (
@@ -103,7 +106,9 @@ test "presses up to 30 ms apart are a tie, wherever the frames fall" (
   first: Side,
   start: Delay,
 ) {
-  for gap in [0, 1, 15, 30] { expect race(step, frames, first, start, gap) == [:tie] }
+  for gap in [0, 1, 15, 30] {
+    expect footwork(step, frames, [(start, first), (start + gap, first.rival())]) == [:tie]
+  }
 }
 
 // That's five ticks of slow motion: one to read the key, and four to tie.
@@ -114,7 +119,20 @@ test "a press that's 105 ms and two frames ahead wins, wherever the frames fall"
   start: Delay,
 ) {
   gap = 105 + 2 * (frames.max() else panic("there are four"))
-  expect race(step, frames, first, start, gap) == [:lift(first)]
+  expect footwork(step, frames, [(start, first), (start + gap, first.rival())]) == [:lift(first)]
+}
+
+test "letting go stamps, however soon it comes and however soon the key is pressed again" (
+  step: Step,
+  frames: [FrameLength; 4],
+  side: Side,
+  held_for: Delay,
+) {
+  for up_for in [0, 5, 40, 200] {
+    changes = [(0, side), (held_for, side), (held_for + up_for, side)]
+    cues = footwork(step, frames, changes)
+    expect cues.first() == Cue.lift(side) and cues.count(cue => cue == :stamp(side)) == 1
+  }
 }
 
 // The proofs count in ticks, so this covers the frames and the slow motion that hand the ticks out.
