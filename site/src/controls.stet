@@ -4,18 +4,33 @@ import ./rules/side { Both, Side }
 // A key goes by its place on the keyboard, which Shift can't change while it's held.
 pub type Grip = key(code: Text) | pointer(id: Int)
 
-const neither = Both { left: false, right: false }
+const no_changes = Both<Size> { left: 0, right: 0 }
 
 pub type Controls {
   pub readonly grips: Map<Grip, Side> = Map(),
-  fresh: Both<Bool> = neither,  // These sides have been pressed since the last tick.
+
+  // This counts the times that each side was taken hold of or let go, which no tick has heard yet.
+  unheard: Both<Size> = no_changes,
 }
 
 pub fn Controls.new() -> Controls { Controls {} }
 
-// Whether this side's key counts as down in the coming tick.
-spec fn Controls.is_down(self, side: Side) -> Bool {
-  @fresh.of(side) or any _, held in @grips { held == side }
+// Whether this side's key is down, as far as the rules have heard.
+spec fn Controls.is_heard_down(self, side: Side) -> Bool {
+  @has_grip_on(side) != (@unheard.of(side) % 2 == 1)
+}
+
+spec fn Controls.has_grip_on(self, side: Side) -> Bool {
+  any _, held in @grips { held == side }
+}
+
+// Whether each side has one more change to be heard if it was taken hold of or let go, and
+// otherwise just those that it had.
+spec fn keeps_each_change(before: Controls, after: Controls) -> Bool {
+  every side: Side {
+    has_changed = after.has_grip_on(side) != before.has_grip_on(side)
+    after.unheard.of(side) == before.unheard.of(side) + (if has_changed { 1 } else { 0 })
+  }
 }
 
 // A letter counts by its name or by its place, so that the game works on any keyboard layout.
@@ -26,23 +41,29 @@ pub fn side_of_key(name: Str, code: Str) -> Side? {
 
 pub fn Controls.press(edit self, grip: Grip, side: Side) {
   // A new press always counts, and does nothing to the rival's.
-  claim if not (old @grips).has(grip) { @grips.get(grip) == side and @fresh.of(side) }
-  claim @is_down(side.rival()) == (old self).is_down(side.rival())
+  claim if not (old @grips).has(grip) { @grips.get(grip) == side }
+  claim @has_grip_on(side.rival()) == (old self).has_grip_on(side.rival())
   claim every other, held in old @grips { @grips.get(other) == held }
+  claim keeps_each_change(old self, self)
 
   if @grips.has(grip) { return }
+  if not @is_held(side) { @count_change(side) }
   @grips[grip] = side
-  if side == :left { @fresh.left = true } else { @fresh.right = true }
 }
 
 pub fn Controls.release(edit self, grip: Grip) {
   // Only that grip is let go, and no tap is forgotten.
-  claim not @grips.has(grip) and @fresh == old @fresh
+  claim not @grips.has(grip) and keeps_each_change(old self, self)
   claim every other: Grip {
     other == grip or @grips.get(other) == (old @grips).get(other)
   }
 
-  _ = @grips.swap_remove(grip)
+  side = @grips.swap_remove(grip) else return
+  if not @is_held(side) { @count_change(side) }
+}
+
+fn Controls.count_change(edit self, side: Side) {
+  if side == :left { @unheard.left += 1 } else { @unheard.right += 1 }
 }
 
 // A finger's release is never heard once its pad has gone, so a change of screen keeps only keys.
@@ -51,20 +72,29 @@ pub fn Controls.keep_only_held_keys(edit self) {
     if grip is :key(_) { @grips.get(grip) == (old @grips).get(grip) } else { not @grips.has(grip) }
   }
 
-  claim @fresh == neither
+  claim @unheard == no_changes
 
   @grips.retain((grip, _) => grip is :key(_))
-  @fresh = neither
+  @unheard = no_changes
 }
 
-// The keys for one tick. A press that was over before the tick came still counts, once.
+// The keys for one tick. A press or a letting go that was over before the tick came still counts.
 pub fn Controls.for_tick(edit self) -> Both<Bool> {
-  // Each side's key depends on its own presses alone.
-  claim every side: Side { result.of(side) == (old self).is_down(side) }
-  claim @grips == old @grips and @fresh == neither
+  // Each side's key depends on its own changes alone, and a tick hears the oldest of them.
+  claim every side: Side {
+    waiting = (old @unheard).of(side)
+    (result.of(side) != (old self).is_heard_down(side)) == (waiting > 0)
+      and @is_heard_down(side) == result.of(side)
+      and @unheard.of(side) == max(waiting - 1, 0)
+  }
 
-  fresh = replace(edit @fresh, neither)
-  Both { left: fresh.left or @is_held(:left), right: fresh.right or @is_held(:right) }
+  claim @grips == old @grips
+
+  @unheard = Both { left: max(@unheard.left - 1, 0), right: max(@unheard.right - 1, 0) }
+  Both { left: @was_held(:left), right: @was_held(:right) }
 }
 
 fn Controls.is_held(self, side: Side) -> Bool { @grips.any((_, held) => held == side) }
+
+// Whether the side was held before its unheard changes, each of which undoes the one before.
+fn Controls.was_held(self, side: Side) -> Bool { @is_held(side) == (@unheard.of(side) % 2 == 0) }

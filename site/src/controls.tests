@@ -1,3 +1,5 @@
+const neither = Both { left: false, right: false }
+
 test "a press between two ticks counts for one tick" {
   var controls = Controls()
   controls.press(:key("KeyL"), :right)

@@ -83,7 +83,7 @@ type Delay = Int where 0 <= it <= 200
 fn footwork(step: Step, frames: [FrameLength], changes: [(Int, Side)]) -> List<Cue> {
   var play = two_people(), controls = Controls(), cues = List<Cue>(), frame = 0, last_frame = 0
   while play.game.fall.coin.step < step { play.tick(neither) }
-  for now in 0..=changes[changes.size - 1].0 + 600 {
+  for now in 0..=changes[changes.size - 1].0 {
     if now - last_frame == frames[frame % frames.size] {
       cues.append(play.advance(F64(now - last_frame), edit controls))
       frame += 1
@@ -97,6 +97,8 @@ fn footwork(step: Step, frames: [FrameLength], changes: [(Int, Side)]) -> List<C
     }
   }
 
+  // This is time enough for a tap to stamp in slow motion, and too little for a teeter.
+  for _ in 0..4 { cues.append(play.advance(100.0, edit controls)) }
   cues.filter(cue => cue is :tie | :lift(_) | :stamp(_))
 }
 

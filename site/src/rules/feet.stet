@@ -20,7 +20,8 @@ pub type Stance =
 pub type Age = Int where 0 <= it <= longest_lift
 
 // All of one player's feet, which move as one. `age` is how long they've been in this stance.
-pub data Foot { stance: Stance = :planted, age: Age = 0 }
+// `is_let_go` remembers a key that came up too early in a lift to stamp at once.
+pub data Foot { stance: Stance = :planted, age: Age = 0, is_let_go: Bool = false }
 
 pub fn Foot.is_up(self) -> Bool { @stance == :lifted }
 
@@ -38,7 +39,7 @@ fn Foot.next_stance(self, is_held: Bool, is_pinned: Bool, is_tied: Bool) -> Stan
   match @stance {
     :planted if is_held and not is_pinned => :tensing
     :tensing if @is_about_to_lift() => :lifted
-    :lifted if not is_held and @age >= shortest_lift => :stamping
+    :lifted if (@is_let_go or not is_held) and @age >= shortest_lift => :stamping
     :lifted if @age == longest_lift => :helpless
     :stamping if @age >= stamp_ticks => :planted
     :helpless if @age >= helpless_ticks => :planted
@@ -49,7 +50,11 @@ fn Foot.next_stance(self, is_held: Bool, is_pinned: Bool, is_tied: Bool) -> Stan
 
 fn Foot.next(self, is_held: Bool, is_pinned: Bool, is_tied: Bool) -> Foot {
   stance = @next_stance(is_held, is_pinned, is_tied)
-  Foot { stance, age: if stance == @stance { min(@age + 1, longest_lift) } else { 0 } }
+  Foot {
+    stance,
+    age: if stance == @stance { min(@age + 1, longest_lift) } else { 0 },
+    is_let_go: stance is :tensing | :lifted and (@is_let_go or not is_held),
+  }
 }
 
 pub type Feet { pub readonly left: Foot, pub readonly right: Foot }
@@ -63,6 +68,10 @@ pub fn Feet.of(self, side: Side) -> Foot {
 }
 
 pub fn Feet.is_pinned(self, side: Side) -> Bool { @of(side.rival()).is_up() }
+
+spec fn Feet.has_let_go(self, side: Side, keys: Both<Bool>) -> Bool {
+  @of(side).is_let_go or not keys.of(side)
+}
 
 // The feet one tick later. Both sides are worked out from the same old state, so neither is first.
 pub fn Feet.next(self, keys: Both<Bool>) -> Feet {
@@ -88,11 +97,17 @@ pub fn Feet.next(self, keys: Both<Bool>) -> Feet {
   claim every side: Side {
     (age, stance) = (@of(side).age, result.of(side).stance)
     match @of(side).stance {
-      :lifted if not keys.of(side) and age >= shortest_lift => stance == :stamping
+      :lifted if @has_let_go(side, keys) and age >= shortest_lift => stance == :stamping
       :lifted => stance == if age < longest_lift { Stance.lifted } else { Stance.helpless }
       :helpless => stance == if age < helpless_ticks { Stance.helpless } else { Stance.planted }
       else => stance != :helpless
     }
+  }
+
+  // Pressing again doesn't take back a letting go, which lasts as long as its lift and no longer.
+  claim every side: Side {
+    foot = result.of(side)
+    foot.is_let_go == (foot.stance is :tensing | :lifted and @has_let_go(side, keys))
   }
 
   // After a tie, each player has to let go.
@@ -113,7 +128,7 @@ pub data Stamp { side: Side, lift: Age }
 // The stamp that these keys cause in the coming tick, if any.
 pub fn Feet.stamp(self, keys: Both<Bool>) -> Stamp? {
   // Only letting go is a stamp, so feet that drop in a teeter knock nothing.
-  claim if result is some(stamp) { @of(stamp.side).is_up() and not keys.of(stamp.side) }
+  claim if result is some(stamp) { @of(stamp.side).is_up() and @has_let_go(stamp.side, keys) }
 
   // Feet that are seen to stamp always do, with the force of their lift.
   claim every side: Side {
