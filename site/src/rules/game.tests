@@ -26,6 +26,16 @@ test "slow motion covers the last three steps and the drop to the hats" {
   expect slow_steps == [7, 8, 9, 10] and not game.fall.is_slow()
 }
 
+test "the arrow is right about a coin that's just passing under the middle of a shoe" {
+  var fall = Fall { crowd: crowd.gather(12, 0) }
+  for _ in 0..60 { fall.tick(Both { left: true, right: false }) }
+
+  // There's a left shoe at 2100.
+  fall.coin = Coin { step: 1, x: 2080, speed: 42 }
+  expect fall.after(neither).coin.speed == 78
+  expect fall.aim(:left) == Side.right
+}
+
 test "three coins win, and then no more fall" {
   side = each(Side.left, Side.right)
   var game = Game(12)
