@@ -283,10 +283,6 @@ test "an arrow points where the stamp then sends the coin, in that hat's color, 
       knocked = fall.after(neither).coin
       some(:knock(shoe)) = knocked.hit else continue
       :shoe(lifter) = shoe.kind else continue
-
-      // The coin moves once more before the stamp, which could take it into reach or past the
-      // middle.
-      if not (100 < (fall.coin.x - shoe.x).abs() < 2600) or fall.coin.height > 1600 { continue }
       toward: Side = if knocked.speed < 0 { :left } else { :right }
       var arrow = Picture { scroll: play.scroll() }
       money.draw_aim(edit arrow, fall)

@@ -22,6 +22,17 @@ pub fn Fall.is_slow(self) -> Bool { @coin.step >= first_slow_step and @coin.outc
 // Whose hat the coin would be knocked toward if this side stamped now, or none if it's out of
 // reach.
 pub fn Fall.aim(self, side: Side) -> Side? {
+  // A stamp in the coming tick does just what this says.
+  claim every keys: Both<Bool> {
+    if @feet.stamp(keys)?.side == side and @after(keys) returns next {
+      is_knocked = next.coin.hit is some(:knock(_))
+      match result {
+        some(toward) => is_knocked and toward.sign * next.coin.speed > 0
+        none => not is_knocked
+      }
+    }
+  }
+
   shoe = try @coin.shoe_in_reach(@row(), side)
   if @coin.away_from(shoe) < 0 { :left } else { :right }
 }
