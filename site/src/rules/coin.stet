@@ -75,7 +75,7 @@ pub fn Coin.shoe_in_reach(self, row: Row, side: Side) -> Thing? {
 }
 
 // The coin after a tick of free flight, in which it stops short at a wall or the tread.
-fn Coin.flown(self) -> Coin {
+pub fn Coin.flown(self) -> Coin {
   Coin {
     ..self,
     x: (@x + @speed).clamp(-farthest, farthest),

@@ -33,8 +33,9 @@ pub fn Fall.aim(self, side: Side) -> Side? {
     }
   }
 
-  shoe = try @coin.shoe_in_reach(@row(), side)
-  if @coin.away_from(shoe) < 0 { :left } else { :right }
+  coin = @coin.flown()
+  shoe = try coin.shoe_in_reach(@row(), side)
+  if coin.away_from(shoe) < 0 { :left } else { :right }
 }
 
 pub fn Fall.tick(edit self, keys: Both<Bool>) {
