@@ -185,6 +185,12 @@ pub fn Coin.next(self, row: Row, feet: Feet, stamp: Stamp?) -> Coin {
   claim if result.hit is some(:tread | :edge) { result.speed == @speed }
   claim result.x == (@x + @speed).clamp(-farthest, farthest)
 
+  // A tread gives back no more speed than the coin brought, so a rolling coin never leaps. It hops
+  // only as it leaves a step, which it does only when it's knocked or its time is up.
+  claim if result.hit is some(:tread) { 0 <= result.rise <= max(-@rise, 0) }
+  claim if result.hit is some(:edge) { result.step == @step + 1 }
+  claim result.step == @step or result.hit is some(:knock(_)) or @ticks + 1 >= ticks_on_step
+
   // A stamp in reach always knocks it off the step. While it stays on a step, it never heads on
   // into a wall, a suitcase or a shoe that's down.
   spec flown_height = max(@height + @rise, 0)
