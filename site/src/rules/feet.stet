@@ -115,6 +115,22 @@ pub fn Feet.next(self, keys: Both<Bool>) -> Feet {
     if @of(side).stance == :jammed { (result.of(side).stance == :jammed) == keys.of(side) }
   }
 
+  // A player is free again once a stamp or a tie is over, and stays free until they press.
+  claim every side: Side {
+    (foot, stance) = (@of(side), result.of(side).stance)
+    match foot.stance {
+      :stamping => stance == if foot.age < stamp_ticks { Stance.stamping } else { Stance.planted }
+      :planted | :jammed => keys.of(side) or stance == :planted
+      else => true
+    }
+  }
+
+  // Every stance is timed from its start, so none can outstay its limit.
+  claim every side: Side {
+    (was, now) = (@of(side), result.of(side))
+    now.age == if now.stance == was.stance { min(was.age + 1, longest_lift) } else { 0 }
+  }
+
   is_tied = @left.wants_to_lift(keys.left) and @right.wants_to_lift(keys.right)
   Feet {
     left: @left.next(keys.left, @right.is_up(), is_tied),
