@@ -38,6 +38,7 @@ pub type Play {
 // A side that has no skill is played by a person.
 pub fn Play.new(seed: Seed, skills: Both<Skill?>) -> Play {
   claim every side: Side { result.is_person(side) == (skills.of(side) is none) }
+  claim result.game == Game(seed)
 
   Play {
     game: Game(seed),

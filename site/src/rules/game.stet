@@ -84,6 +84,10 @@ pub fn Game.new(seed: Seed) -> Game {
 pub fn Game.score(self, side: Side) -> Int { coins_in(@outcomes, side) }
 
 pub fn Game.winner(self) -> Side? {
+  claim every side: Side {
+    (result == side) == (@outcomes.count(outcome => outcome == :hat(side)) >= coins_to_win)
+  }
+
   if @score(:left) == coins_to_win { return :left }
   if @score(:right) == coins_to_win { :right } else { none }
 }
