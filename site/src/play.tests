@@ -160,3 +160,25 @@ test "frame by frame, two people who trade keys see the same match in the mirror
 
   expect one.game.outcomes.size >= 2
 }
+
+// A number that depends on where the coin and the feet were in every frame of a match.
+fn fingerprint(seed: Seed, opponent: Skill?) -> Int {
+  var play = Play(seed, Both { left: none, right: opponent }), controls = Controls(), sum = 0
+  for frame, keys in random_keys(seed, 2500) {
+    for side in Side.all { hold(edit controls, side, keys.of(side)) }
+    _ = play.advance([16.7, 4.0, 33.3, 7.0, 120.0][frame % 5], edit controls)
+    (coin, feet) = (play.game.fall.coin, play.game.fall.feet)
+    for part in [coin.step, coin.x, coin.height, Int(feet.left.stance), Int(feet.right.stance)] {
+      sum = (31 * sum + part).floor_mod(1_000_000_007)
+    }
+  }
+
+  sum
+}
+
+// These were recorded from the game, and only a change to its rules should change them.
+test "the same crowd and the same presses give the match that they always have" {
+  expect fingerprint(12, none) == 805211953
+  expect fingerprint(9999, none) == 693358733
+  expect fingerprint(1, :commuter) == 688327221
+}
