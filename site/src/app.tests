@@ -117,6 +117,22 @@ test "pressing together lifts nobody, in either order" {
   expect advice(tab) == tied
 }
 
+test "a key lifts and stamps while the rival leans on Ctrl or Alt" {
+  (modifier, key, lifted) = each(("ctrl", "l", right_up), ("alt", "left", left_up))
+  tab = start_match()
+  tab.key_down(modifier)
+  tab.key_down(key)
+  expect advice(tab) == lifted
+  tab.key_up(key)
+  expect advice(tab).find("Stamp!") == lifted.find("Let go to stamp")
+}
+
+test "Ctrl or Alt between two presses doesn't stop them from tying" {
+  tab = start_match()
+  for key in each(["a", "ctrl", "l"], ["l", "alt", "a"]) { tab.key_down(key) }
+  expect advice(tab) == tied
+}
+
 test "after a tie, the canvas shows both of a commuter's shoes on the step" {
   tab = start_match()
   tab.key_down("a")
