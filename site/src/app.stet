@@ -7,6 +7,7 @@ import ./guide { Guide }
 import ./menus
 import ./play { Play }
 import ./rules/game { Game }
+import ./rules/side { Side }
 import ./session
 import ./sound
 import ./speaker { BrowserSpeaker, Speaker }
@@ -32,14 +33,32 @@ live announcement = match commentary.remark(session.showing.game) {
 }
 
 fn hear_key(event: KeyEvent) {
-  if event.in_text_field or event.ctrl or event.meta or event.alt { return }
+  if event.in_text_field { return }
   if side_of_key(event.key, event.code) is some(side) {
-    event.prevent_default()
-    session.press(:key(event.code), side)
+    hear_player_key(event, side)
   } else if not event.repeat and @listener.press(event, commands) is some(shortcut) {
     run(shortcut)
   }
 }
+
+fn hear_player_key(event: KeyEvent, side: Side) {
+  // In a match, the key counts and is kept from the browser, whatever else is down. On the other
+  // screens, the browser keeps its shortcuts.
+  spec counts =
+    old session.phase is :playing | :paused or not (event.ctrl or event.alt or event.meta)
+  claim if counts {
+    session.press(:key(event.code), side) called and keep_from_browser called
+  } else {
+    session.press never called and keep_from_browser never called
+  }
+
+  if event.ctrl or event.meta or event.alt { return }
+  keep_from_browser(event)
+  session.press(:key(event.code), side)
+}
+
+// A claim can't name prevent_default itself.
+fn keep_from_browser(event: KeyEvent) { event.prevent_default() }
 
 fn run(shortcut: Shortcut) {
   match shortcut {

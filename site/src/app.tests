@@ -133,6 +133,28 @@ test "Ctrl or Alt between two presses doesn't stop them from tying" {
   expect advice(tab) == tied
 }
 
+test "each key counts under any modifier, in play or in a pause, and no modifier lets go of it" {
+  (key, lifted) = each(("a", left_up), ("left", left_up), ("l", right_up), ("right", right_up))
+  modifiers: List<Text> = each(["ctrl"], ["alt"], ["meta"], ["ctrl", "alt", "meta", "shift"])
+  is_paused = each(false, true)
+  tab = start_match()
+  if is_paused { tab.press("escape") }
+  for modifier in modifiers { tab.key_down(modifier) }
+  tab.key_down(key)
+  tab.key_repeat(key)
+  for modifier in modifiers { tab.key_up(modifier) }
+  if is_paused { tab.press("escape") }
+  expect advice(tab, after: 200ms) == lifted
+}
+
+test "with a modifier, M and Escape aren't the game's" {
+  tab = start_match()
+  tab.key_down(each("ctrl", "alt", "meta"))
+  tab.press("m")
+  tab.press("escape")
+  expect tab.attribute("Mute", "aria-pressed") == "false" and tab.is_visible("Pause")
+}
+
 test "after a tie, the canvas shows both of a commuter's shoes on the step" {
   tab = start_match()
   tab.key_down("a")
