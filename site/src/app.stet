@@ -52,9 +52,18 @@ fn hear_player_key(event: KeyEvent, side: Side) {
     session.press never called and keep_from_browser never called
   }
 
-  if event.ctrl or event.meta or event.alt { return }
+  if not session.is_in_match() and (event.ctrl or event.meta or event.alt) { return }
   keep_from_browser(event)
   session.press(:key(event.code), side)
+}
+
+fn hear_key_up(event: KeyEvent) {
+  // Letting go counts whatever else is down, and only for that key.
+  claim session.release(:key(event.code)) called and session.release.calls.size == 1
+
+  // As Alt comes up, a browser may go to its menu, which would take both players' keys away.
+  if session.is_in_match() and event.key == "Alt" { keep_from_browser(event) }
+  session.release(:key(event.code))
 }
 
 // A claim can't name prevent_default itself.
@@ -68,7 +77,7 @@ fn run(shortcut: Shortcut) {
 }
 
 view Page() {
-  <main class="dark" on.keydown={hear_key(event)} on.keyup={session.release(:key(event.code))}>
+  <main class="dark" on.keydown={hear_key(event)} on.keyup={hear_key_up(event)}>
     <h1 class="sr-only">"Left Feet, Right Feet"</h1>
     <p class="sr-only" role="status" id="commentary">{@announcement}</p>
     <div class="cabinet">

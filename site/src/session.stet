@@ -22,6 +22,8 @@ fn any_seed() -> Seed { 1 + Random.below(9999) }
 // Two robots play behind the title.
 fn demo() -> Play { Play(any_seed(), Both { left: :commuter, right: :commuter }) }
 
+pub fn is_in_match() -> Bool { @phase is :playing | :paused }
+
 fn go_to(next: Phase) {
   @phase = next
   @held.keep_only_held_keys()
