@@ -255,6 +255,19 @@ test "a pause stops the clock, and a key that's held through it stays held" {
   expect advice(tab) == right_up
 }
 
+test "a finger that stays on its pad through a pause keeps its feet up, and stamps when it comes off" {
+  (pad, lifted) = each((css(".pad.left"), left_up), (css(".pad.right"), right_up))
+  tab = start_match()
+  tab.finger_down(pad, 9.0, 9.0)
+  wait(200ms)
+  tab.press("escape")
+  wait(2s)
+  tab.press("escape")
+  expect advice(tab) == lifted
+  tab.finger_up()
+  expect advice(tab).find("Stamp!") == lifted.find("Let go to stamp")
+}
+
 test "a tap during a pause does nothing, and a finger that was down isn't left stuck" {
   tab = start_match()
   tab.finger_down(css(".pad.left"), 9.0, 9.0)
