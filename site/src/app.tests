@@ -1,9 +1,9 @@
-import test_tabs { BrowserTab, TestColor, becomes_true, css, open_tab, wait }
+import test_tabs { BoundingBox, BrowserTab, TestColor, becomes_true, css, open_tab, wait }
 import ./art/color { Color }
 import ./art/picture { screen_width }
 import ./art/pixels
 import ./art/scene
-import ./rules/side { Both }
+import ./rules/side { Both, Side }
 import ./speaker { Speaker }
 import ./tunes { Note }
 
@@ -134,6 +134,7 @@ test "Ctrl or Alt between two presses doesn't stop them from tying" {
 }
 
 test "each key counts under any modifier, in play or in a pause, and no modifier lets go of it" {
+  set_time_limit(120s)
   (key, lifted) = each(("a", left_up), ("left", left_up), ("l", right_up), ("right", right_up))
   modifiers: List<Text> = each(["ctrl"], ["alt"], ["meta"], ["ctrl", "alt", "meta", "shift"])
   is_paused = each(false, true)
@@ -268,6 +269,65 @@ test "a finger that stays on its pad through a pause keeps its feet up, and stam
   expect advice(tab).find("Stamp!") == lifted.find("Let go to stamp")
 }
 
+// Takes hold of a side's pad or its key, or lets go of it.
+fn hold(tab: BrowserTab, side: Side, is_held: Bool, by_touch: Bool) {
+  match (by_touch, is_held) {
+    (true, true) => tab.finger_down(css(".pad.{side.name}"), 9.0, 9.0, finger: 1 + Int(side))
+    (true, false) => tab.finger_up(finger: 1 + Int(side))
+    (false, true) => tab.key_down(side.name)
+    (false, false) => tab.key_up(side.name)
+  }
+}
+
+test "by pad or by key, what's held when play carries on is what counts" {
+  set_time_limit(120s)
+  (by_touch, changes) = (each(true, false), each(0..=3))
+  tab = start_match()
+  hold(tab, :left, true, by_touch)
+  wait(600ms)
+  tab.press("escape")
+  for change in 1..=changes {
+    hold(tab, :left, change % 2 == 0, by_touch)
+    wait(200ms)
+  }
+
+  for is_held in [true, false] { hold(tab, :right, is_held, by_touch) }
+  tab.press("escape")
+  if changes % 2 == 1 {
+    expect advice(tab) == ["Stamp!", "Hold to lift"]
+    expect advice(tab, after: 400ms) == ready
+  } else {
+    // The lift had just over 600 ms left.
+    expect advice(tab, after: 550ms) == left_up
+    expect advice(tab, after: 200ms) == ["Helpless!", "Hold to lift"]
+  }
+}
+
+test "however a pause ends, a finger that was down in it isn't left stuck" {
+  set_time_limit(120s)
+  tab = start_match()
+  tab.press("escape")
+  tab.finger_down(css(".pad.left"), 9.0, 9.0)
+  match each("given up", "interrupted", "slid off", "left the window") {
+    "given up" => {
+      tab.press_in("Give up", "enter")
+      tab.finger_up()
+    }
+    "interrupted" => tab.cancel_touch()
+    "slid off" => {
+      tab.finger_move(css("canvas"), 99.0, 99.0)
+      tab.finger_up()
+    }
+    else => {
+      tab.hide()
+      tab.show()
+    }
+  }
+
+  tab.press_in(css("button.primary"), "enter")
+  expect advice(tab) == ready
+}
+
 test "a tap during a pause does nothing, and a finger that was down isn't left stuck" {
   tab = start_match()
   tab.finger_down(css(".pad.left"), 9.0, 9.0)
@@ -354,6 +414,25 @@ test "the staircase and both pads fit on the screen together" {
   expect not tab.overflows_horizontally(css("html"))
   for box in tab.bounding_boxes(css("canvas, .pad")) {
     expect box.y >= 0.0 and box.y + box.height <= F64(height) and box.width >= 100.0
+  }
+}
+
+fn is_in_view(box: BoundingBox, width: Int, height: Int) -> Bool {
+  0.0 <= box.x <= F64(width) - box.width and 0.0 <= box.y <= F64(height) - box.height
+}
+
+test "a pause leaves the pads in their places, and all is in view with nothing covered" {
+  set_time_limit(120s)
+  (width, height) = each((568, 320), (360, 640), (844, 390), (1366, 650), (320, 568), (700, 500))
+  tab = start_match()
+  tab.resize(width, height)
+  pads = tab.bounding_boxes(css(".pad"))
+  tab.click("Pause")
+  expect tab.bounding_boxes(css(".pad")) == pads
+  expect not tab.overflows_horizontally(css("html, button"))
+  boxes = pads + [css("canvas"), "Carry on", "Give up"].map(target => tab.bounding_box(target))
+  for i, box in boxes {
+    expect is_in_view(box, width, height) and not boxes[..i].any(other => other.overlaps(box))
   }
 }
 

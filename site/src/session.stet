@@ -41,10 +41,15 @@ pub fn start(crowd_seed: Seed) {
 pub fn start_with_new_crowd() { start(any_seed()) }
 
 pub fn pause() {
+  // Neither pausing nor carrying on lets go of anybody's key or pad.
+  claim @held.grips == old @held.grips
+
   if @phase == :playing { go_to(:paused) }
 }
 
 pub fn resume() {
+  claim @held.grips == old @held.grips
+
   if @phase == :paused { go_to(:playing) }
 }
 
