@@ -86,8 +86,19 @@ canvas {
 .choice input { width: 6.5rem }
 
 .pads { flex-wrap: nowrap; align-items: stretch; gap: 0.625rem }
-.tools { display: grid; align-content: center; gap: 0.25rem }
-.tools button { width: 2.75rem; height: 2.375rem; min-height: 0 }
+
+/* The buttons take the same room in play and in a pause, so the pads never move. */
+.tools { display: grid; grid-auto-columns: 6rem; align-content: center; gap: 0.25rem }
+
+.deck .tools button {
+  width: 100%;
+  height: 2.375rem;
+  min-height: 0;
+  padding: 0 0.25rem;
+  font-size: 0.875rem;
+  line-height: 1.1;
+  white-space: normal;
+}
 
 .pad {
   display: flex;
@@ -144,6 +155,8 @@ canvas {
 
   .deck { align-content: center; padding: 0.625rem }
   .pads { align-content: stretch }
+  .tools { grid-auto-columns: 3.5rem; gap: 0.625rem }
+  .deck .tools button { height: 3.5rem }
   .choice button { padding-inline: 0.5rem; font-size: 0.75rem }
 
   .pad, .pad.right { flex-direction: column; justify-content: center; padding: 0.25rem; text-align: center }

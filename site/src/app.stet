@@ -84,8 +84,7 @@ view Page() {
       <Staircase/>
       match session.phase {
         :title => <menus.Setup/>
-        :playing => <menus.Playing/>
-        :paused => <menus.Paused/>
+        :playing | :paused => <menus.InMatch/>
         :finished => <menus.Finished/>
       }
     </div>

@@ -78,6 +78,8 @@ pub fn Controls.keep_only_held_keys(edit self) {
   @unheard = no_changes
 }
 
+pub fn Controls.forget_taps(edit self) { @unheard = no_changes }
+
 // The keys for one tick. A press or a letting go that was over before the tick came still counts.
 pub fn Controls.for_tick(edit self) -> Both<Bool> {
   // Each side's key depends on its own changes alone, and a tick hears the oldest of them.

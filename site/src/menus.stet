@@ -34,31 +34,29 @@ view Opponent(skill: Skill?) {
   </button>
 }
 
-pub view Playing() {
+// The same two pads last through a pause, so that they hear a finger come off at any time.
+pub view InMatch() {
   <div class="deck pads">
     <Pad side={:left}/>
     <div class="tools">
-      <button class="icon" aria-label="Pause" on.click={session.pause()}>
-        <Icon name={icons.pause}/>
-      </button>
-      <button
-        class="icon"
-        aria-label="Mute"
-        aria-pressed={sound.is_muted}
-        on.click={sound.toggle()}
-      >
-        <Icon name={if sound.is_muted { icons.volume_x } else { icons.volume_2 }}/>
-      </button>
+      if session.phase == :paused { <Paused/> } else { <Playing/> }
     </div>
     <Pad side={:right}/>
   </div>
 }
 
-pub view Paused() {
-  <div class="deck">
-    <button class="primary" autofocus on.click={session.resume()}>"Carry on"</button>
-    <button on.click={session.quit()}>"Give up"</button>
-  </div>
+view Playing() {
+  <button class="icon" aria-label="Pause" on.click={session.pause()}>
+    <Icon name={icons.pause}/>
+  </button>
+  <button class="icon" aria-label="Mute" aria-pressed={sound.is_muted} on.click={sound.toggle()}>
+    <Icon name={if sound.is_muted { icons.volume_x } else { icons.volume_2 }}/>
+  </button>
+}
+
+view Paused() {
+  <button class="primary" autofocus on.click={session.resume()}>"Carry on"</button>
+  <button on.click={session.quit()}>"Give up"</button>
 }
 
 pub view Finished() {

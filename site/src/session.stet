@@ -24,6 +24,7 @@ fn demo() -> Play { Play(any_seed(), Both { left: :commuter, right: :commuter })
 
 pub fn is_in_match() -> Bool { @phase is :playing | :paused }
 
+// This is for going into a match or out of one, when the pads come or go.
 fn go_to(next: Phase) {
   @phase = next
   @held.keep_only_held_keys()
@@ -44,13 +45,21 @@ pub fn pause() {
   // Neither pausing nor carrying on lets go of anybody's key or pad.
   claim @held.grips == old @held.grips
 
-  if @phase == :playing { go_to(:paused) }
+  if @phase == :playing { @phase = :paused }
 }
 
 pub fn resume() {
+  if @phase != :paused { return }
+  end_pause()
+  Speaker.wake()
+}
+
+// This is apart from `resume`, since a proof can't tell what the speaker leaves alone.
+fn end_pause() {
   claim @held.grips == old @held.grips
 
-  if @phase == :paused { go_to(:playing) }
+  @phase = :playing
+  @held.forget_taps()
 }
 
 pub fn quit() {
