@@ -256,14 +256,21 @@ test "a pause stops the clock, and a key that's held through it stays held" {
   expect advice(tab) == right_up
 }
 
+fn tap_with_second_finger(tab: BrowserTab, button: Str) {
+  tab.finger_down(button, 9.0, 9.0, finger: 2)
+  tab.finger_up(finger: 2)
+}
+
 test "a finger that stays on its pad through a pause keeps its feet up, and stamps when it comes off" {
+  set_time_limit(120s)
   (pad, lifted) = each((css(".pad.left"), left_up), (css(".pad.right"), right_up))
+  by_touch = each(false, true)
   tab = start_match()
   tab.finger_down(pad, 9.0, 9.0)
   wait(200ms)
-  tab.press("escape")
+  if by_touch { tap_with_second_finger(tab, "Pause") } else { tab.press("escape") }
   wait(2s)
-  tab.press("escape")
+  if by_touch { tap_with_second_finger(tab, "Carry on") } else { tab.press("escape") }
   expect advice(tab) == lifted
   tab.finger_up()
   expect advice(tab).find("Stamp!") == lifted.find("Let go to stamp")
