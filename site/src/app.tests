@@ -276,6 +276,33 @@ test "a finger that stays on its pad through a pause keeps its feet up, and stam
   expect advice(tab).find("Stamp!") == lifted.find("Let go to stamp")
 }
 
+test "each of a match's buttons acts just once for a tap, whether or not a pad is held" {
+  set_time_limit(120s)
+  tab = start_match()
+  if each(true, false) { tab.finger_down(css(".pad.right"), 9.0, 9.0) }
+  tap_with_second_finger(tab, "Mute")
+  expect tab.attribute("Mute", "aria-pressed") == "true"
+
+  // Each of these brings up the next, and mustn't go on to click whatever takes its place.
+  for button in ["Pause", "Carry on", "Pause", "Give up"] {
+    tap_with_second_finger(tab, button)
+    wait(50ms)
+    expect not tab.is_visible(button)
+  }
+
+  expect tab.is_focused("Drop the coin") and tab.attribute("Friend", "aria-pressed") == "true"
+}
+
+test "a finger that slides off Give up doesn't give up" {
+  tab = start_match()
+  if each(true, false) { tab.finger_down(css(".pad.right"), 9.0, 9.0) }
+  tab.press("escape")
+  tab.finger_down("Give up", 9.0, 9.0, finger: 2)
+  tab.finger_move(css(".pad.left"), 9.0, 9.0, finger: 2)
+  tab.finger_up(finger: 2)
+  expect tab.is_visible("Carry on")
+}
+
 // Takes hold of a side's pad or its key, or lets go of it.
 fn hold(tab: BrowserTab, side: Side, is_held: Bool, by_touch: Bool) {
   match (by_touch, is_held) {
