@@ -1,4 +1,4 @@
-import test_tabs { BoundingBox, BrowserTab, TestColor, becomes_true, css, open_tab, wait }
+import test_tabs { BoundingBox, BrowserTab, TestColor, becomes_true, css, open_tab, role, wait }
 import ./art/color { Color }
 import ./art/picture { screen_width }
 import ./art/pixels
@@ -153,7 +153,7 @@ test "with a modifier, M and Escape aren't the game's" {
   tab.key_down(each("ctrl", "alt", "meta"))
   tab.press("m")
   tab.press("escape")
-  expect tab.attribute("Mute", "aria-pressed") == "false" and tab.is_visible("Pause")
+  expect tab.attribute("Mute", "aria-pressed") == "false" and tab.is_visible(role(:button, "Pause"))
 }
 
 test "after a tie, the canvas shows both of a commuter's shoes on the step" {
@@ -287,7 +287,7 @@ test "each of a match's buttons acts just once for a tap, whether or not a pad i
   for button in ["Pause", "Carry on", "Pause", "Give up"] {
     tap_with_second_finger(tab, button)
     wait(50ms)
-    expect not tab.is_visible(button)
+    expect not tab.is_visible(role(:button, button))
   }
 
   expect tab.is_focused("Drop the coin") and tab.attribute("Friend", "aria-pressed") == "true"

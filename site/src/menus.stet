@@ -46,17 +46,37 @@ pub view InMatch() {
 }
 
 view Playing() {
-  <button class="icon" aria-label="Pause" on.click={session.pause()}>
+  <Tool class="icon" aria-label="Pause" on.press={session.pause()}>
     <Icon name={icons.pause}/>
-  </button>
-  <button class="icon" aria-label="Mute" aria-pressed={sound.is_muted} on.click={sound.toggle()}>
+  </Tool>
+  <Tool class="icon" aria-label="Mute" aria-pressed={sound.is_muted} on.press={sound.toggle()}>
     <Icon name={if sound.is_muted { icons.volume_x } else { icons.volume_2 }}/>
-  </button>
+  </Tool>
 }
 
 view Paused() {
-  <button class="primary" autofocus on.click={session.resume()}>"Carry on"</button>
-  <button on.click={session.quit()}>"Give up"</button>
+  <Tool class="primary" autofocus on.press={session.resume()}>"Carry on"</Tool>
+  <Tool on.press={session.quit()}>"Give up"</Tool>
+}
+
+// A button that works while a pad is held. A browser makes no click of a touch while another finger
+// is down, so this goes by the end of the touch, and prevents any click that would follow it.
+view Tool(children: view(), on.press, ...button) {
+  var was_lifted_here = false
+
+  <button
+    ...
+    on.click={on.press()}
+    on.pointerdown={@was_lifted_here = false}
+    on.pointerup={@was_lifted_here = 0.0 <= event.x < event.width and 0.0 <= event.y < event.height}
+    on.touchend={
+      if not @was_lifted_here { return }
+      event.prevent_default()
+      on.press()
+    }
+  >
+    children()
+  </button>
 }
 
 pub view Finished() {
