@@ -233,6 +233,23 @@ test "keys that are taken hold of during a pause tie, whichever came first" {
   expect advice(tab) == tied
 }
 
+test "a tied player who lets go and presses again during a pause lifts" {
+  tab = start_match()
+  for key in ["a", "l"] { tab.key_down(key) }
+  expect advice(tab) == tied
+  tab.press("escape")
+  tab.key_up("a")
+  tab.key_down("a")
+  tab.press("escape")
+  expect advice(tab) == ["Let go to stamp", "A tie! Press again"]
+}
+
+test "a tap in the instant before a pause still stamps" {
+  tab = start_match()
+  for key in ["a", "escape", "escape"] { tab.press(key) }
+  expect advice(tab, after: 200ms) == ["Stamp!", "Hold to lift"]
+}
+
 test "two fingers hold the two pads, and an interrupted touch lets go" {
   tab = start_match()
   tab.finger_down(css(".pad.left"), 9.0, 9.0, finger: 1)
