@@ -321,7 +321,7 @@ test "a finger that slides off Give up doesn't give up" {
 }
 
 // Takes hold of a side's pad or its key, or lets go of it.
-fn hold(tab: BrowserTab, side: Side, is_held: Bool, by_touch: Bool) {
+fn hold(tab: BrowserTab, side: Side, is_held: Bool, by_touch: Bool = false) {
   match (by_touch, is_held) {
     (true, true) => tab.finger_down(css(".pad.{side.name}"), 9.0, 9.0, finger: 1 + Int(side))
     (true, false) => tab.finger_up(finger: 1 + Int(side))
@@ -352,6 +352,76 @@ test "by pad or by key, what's held when play carries on is what counts" {
     expect advice(tab, after: 550ms) == left_up
     expect advice(tab, after: 200ms) == ["Helpless!", "Hold to lift"]
   }
+}
+
+test "in a pause, letting go ends a player's tie at once, and only theirs" {
+  set_time_limit(120s)
+  first = each(Side.left, Side.right)
+  changes = Both { left: each(0..=3), right: each(0..=3) }
+  tab = start_match()
+  for side in Side.all { hold(tab, side, true) }
+  expect advice(tab) == tied
+  tab.press("escape")
+  for side in [first, first.rival()] {
+    for change in 1..=changes.of(side) { hold(tab, side, change % 2 == 0) }
+  }
+
+  paused = advice(tab, after: 20ms)
+  tab.press("escape")
+  resumed = advice(tab)
+  for pad, side in Side.all {
+    (own, rivals) = (changes.of(side), changes.of(side.rival()))
+    expect paused[pad] == if own == 0 { "A tie! Press again" } else { "Hold to lift" }
+    expect resumed[pad] == match (own, rivals) {
+      (0, _) | (2, 2) => "A tie! Press again"
+      (2, _) => "Let go to stamp"
+      (_, 2) => "Pinned"
+      else => "Hold to lift"
+    }
+  }
+}
+
+test "a tie is ended by letting go just before a pause, or by leaving the window" {
+  tab = start_match()
+  for key in ["a", "l"] { tab.key_down(key) }
+  expect advice(tab) == tied
+  if each(true, false) {
+    tab.key_up("a")
+    tab.press("escape")
+  } else {
+    if each(true, false) { tab.press("escape") }
+    tab.hide()
+    tab.show()
+  }
+
+  expect advice(tab)[0] == "Hold to lift"
+  tab.key_down("left")
+  tab.press("escape")
+  expect advice(tab)[0] == "Let go to stamp"
+}
+
+// What the pads go on to say, if these sides are held and Left's key then changes within a frame.
+fn sequel(held: [Side], changes: Int, is_paused: Bool) -> List<List<Text>> {
+  tab = start_match()
+  for side in held { hold(tab, side, true) }
+  wait(200ms)
+  for change in 1..=changes { hold(tab, :left, (change % 2 == 0) == held.has(:left)) }
+  if is_paused {
+    tab.press("escape")
+    wait(50ms)
+    tab.press("escape")
+  }
+
+  said: List<List<Text>> = [advice(tab, after: 100ms), advice(tab, after: 100ms)]
+  tab.close()
+  said
+}
+
+test "a pause takes away nothing that was done in the instant before it" {
+  set_time_limit(120s)
+  held: List<Side> = each([], [:left], [:left, :right])
+  changes = each(1..=3)
+  expect sequel(held, changes, true) == sequel(held, changes, false)
 }
 
 test "however a pause ends, a finger that was down in it isn't left stuck" {
