@@ -11,6 +11,9 @@ pub type Controls {
 
   // This counts the times that each side was taken hold of or let go, which no tick has heard yet.
   unheard: Both<Size> = no_changes,
+
+  // During a pause, this counts those of them that came before it.
+  before_pause: Both<Size> = no_changes,
 }
 
 pub fn Controls.new() -> Controls { Controls {} }
@@ -30,6 +33,7 @@ spec fn keeps_each_change(before: Controls, after: Controls) -> Bool {
   every side: Side {
     has_changed = after.has_grip_on(side) != before.has_grip_on(side)
     after.unheard.of(side) == before.unheard.of(side) + (if has_changed { 1 } else { 0 })
+      and after.before_pause == before.before_pause
   }
 }
 
@@ -66,7 +70,7 @@ fn Controls.count_change(edit self, side: Side) {
   if side == :left { @unheard.left += 1 } else { @unheard.right += 1 }
 }
 
-// A finger's release is never heard once its pad has gone, so a change of screen keeps only keys.
+// A finger's release is never heard once its pad has gone, so only keys outlast a match.
 pub fn Controls.keep_only_held_keys(edit self) {
   claim every grip: Grip {
     if grip is :key(_) { @grips.get(grip) == (old @grips).get(grip) } else { not @grips.has(grip) }
@@ -78,7 +82,26 @@ pub fn Controls.keep_only_held_keys(edit self) {
   @unheard = no_changes
 }
 
-pub fn Controls.forget_taps(edit self) { @unheard = no_changes }
+pub fn Controls.pause(edit self) {
+  claim identical(self, Controls { ..old self, before_pause: old @unheard })
+
+  @before_pause = @unheard
+}
+
+// The changes that were made during the pause cancel out in pairs.
+pub fn Controls.resume(edit self) {
+  // The rules will hear all that came before the pause, and then just what's held now.
+  claim every side: Side {
+    earlier = (old @before_pause).of(side)
+    earlier <= @unheard.of(side) <= earlier + 1
+      and @is_heard_down(side) == (old self).is_heard_down(side)
+  }
+
+  claim @grips == old @grips
+
+  @unheard.left = @before_pause.left + (@unheard.left - @before_pause.left).floor_mod(2)
+  @unheard.right = @before_pause.right + (@unheard.right - @before_pause.right).floor_mod(2)
+}
 
 // The keys for one tick. A press or a letting go that was over before the tick came still counts.
 pub fn Controls.for_tick(edit self) -> Both<Bool> {
@@ -96,7 +119,7 @@ pub fn Controls.for_tick(edit self) -> Both<Bool> {
   Both { left: @was_held(:left), right: @was_held(:right) }
 }
 
-fn Controls.is_held(self, side: Side) -> Bool { @grips.any((_, held) => held == side) }
+pub fn Controls.is_held(self, side: Side) -> Bool { @grips.any((_, held) => held == side) }
 
 // Whether the side was held before its unheard changes, each of which undoes the one before.
 fn Controls.was_held(self, side: Side) -> Bool { @is_held(side) == (@unheard.of(side) % 2 == 0) }

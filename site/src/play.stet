@@ -4,7 +4,8 @@ import ./art/layout
 import ./controls { Controls }
 import ./cue { Cue }
 import ./rules/crowd { Seed }
-import ./rules/game { Game }
+import ./rules/feet { Foot }
+import ./rules/game { Fall, Game }
 import ./rules/robot { Robot, Skill }
 import ./rules/side { Both, Side }
 import ./rules/stairs { pixel }
@@ -73,6 +74,21 @@ pub fn Play.advance(edit self, ms: F64, edit controls: Controls) -> List<Cue> {
   }
 
   cues
+}
+
+// No ticks run during a pause, but letting go still ends a person's tie.
+pub fn Play.end_ties(edit self, controls: Controls) {
+  claim every side: Side {
+    foot = (old @game).fall.feet.of(side)
+    is_freed = foot.stance == :jammed and (old self).is_person(side) and not controls.is_held(side)
+    @game.fall.feet.of(side) == if is_freed { Foot {} } else { foot }
+  }
+
+  claim @game.fall == Fall { ..old @game.fall, feet: @game.fall.feet }
+  claim @game.outcomes == old @game.outcomes
+
+  if @robots.left is none and not controls.is_held(:left) { @game.end_tie(:left) }
+  if @robots.right is none and not controls.is_held(:right) { @game.end_tie(:right) }
 }
 
 // A frame's ticks run all at once, so they could use up a rival's time to tie in an instant. The

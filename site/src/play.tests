@@ -74,6 +74,15 @@ test "two presses tie when one comes just before a long frame and the other just
   expect play.game.fall.feet.left.stance == :jammed and play.game.fall.feet.right.stance == :jammed
 }
 
+test "a pause frees a person who has let go from a tie, but not the computer" {
+  var play = Play(1, Both { left: none, right: :commuter })
+  while play.game.fall.feet.right.stance != :tensing { play.tick(neither) }
+  play.tick(Both { left: true, right: false })
+  expect play.game.fall.feet.left.stance == :jammed
+  play.end_ties(Controls())
+  expect play.game.fall.feet.left.stance == :planted and play.game.fall.feet.right.stance == :jammed
+}
+
 // These are in milliseconds.
 type FrameLength = Int where 1 <= it <= 150
 type Delay = Int where 0 <= it <= 200

@@ -45,7 +45,12 @@ pub fn pause() {
   // Neither pausing nor carrying on lets go of anybody's key or pad.
   claim @held.grips == old @held.grips
 
-  if @phase == :playing { @phase = :paused }
+  if @phase == :playing {
+    @phase = :paused
+    @held.pause()
+  }
+
+  end_ties_if_paused()
 }
 
 pub fn resume() {
@@ -59,7 +64,7 @@ fn end_pause() {
   claim @held.grips == old @held.grips
 
   @phase = :playing
-  @held.forget_taps()
+  @held.resume()
 }
 
 pub fn quit() {
@@ -78,6 +83,11 @@ pub fn release(grip: Grip) {
   claim Controls.release(_, grip) called
 
   @held.release(grip)
+  end_ties_if_paused()
+}
+
+fn end_ties_if_paused() {
+  if @phase == :paused { @showing.end_ties(@held) }
 }
 
 pub fn advance(ms: F64) {

@@ -138,6 +138,12 @@ pub fn Feet.next(self, keys: Both<Bool>) -> Feet {
   }
 }
 
+// Frees a player from a tie, with no time passing.
+pub fn Feet.end_tie(edit self, side: Side) {
+  if @of(side).stance != :jammed { return }
+  if side == :left { @left = Foot {} } else { @right = Foot {} }
+}
+
 // A player's feet coming down on purpose, after `lift` ticks in the air.
 pub data Stamp { side: Side, lift: Age }
 

@@ -136,6 +136,8 @@ pub fn Game.after(self, keys: Both<Bool>) -> Game {
   next
 }
 
+pub fn Game.end_tie(edit self, side: Side) { @fall.feet.end_tie(side) }
+
 fn Game.rest(edit self) {
   @rested += 1
   if @rested >= rest_ticks and @winner() is none {
