@@ -1,3 +1,4 @@
+import ../controls { Controls }
 import ../hands { random_keys }
 import ../rules/coin { Coin, Hit }
 import ../rules/crowd { Seed }
@@ -235,6 +236,30 @@ test "however two people play, the coin is seen to meet the whole of what steers
   }
 
   for name in ["wall", "drum", "shoe", "briefcase", "trolley", "stamp"] { expect seen.has(name) }
+}
+
+// The line of the whole staircase that's just under the coin's gold. The coin is drawn last.
+fn line_under_coin(play: Play) -> Int {
+  gold = draw_world(play).blocks.last_where(block => block.color == :gold) else panic("no coin")
+  gold.y + gold.height + play.scroll()
+}
+
+fn front_edge(step: Int) -> Int { 108 + 58 * step }
+
+fn untouched_for(ms: Int) -> Play {
+  var play = Play(12, Both { left: none, right: none }), controls = Controls()
+  for _ in 0..ms by 10 { _ = play.advance(10.0, edit controls) }
+  play
+}
+
+test "an untouched coin rolls to the first step's edge before it hops, and drains on time" {
+  expect line_under_coin(untouched_for(2600)) < line_under_coin(untouched_for(3100))
+  at_edge = untouched_for(3160)
+  expect at_edge.game.fall.coin.step == 1 and untouched_for(3170).game.fall.coin.step == 2
+  expect line_under_coin(at_edge) == front_edge(1)
+  expect color_at(draw(at_edge, :playing), 200, front_edge(1) - at_edge.scroll()) == Color.cream
+  expect untouched_for(24_400).game.outcomes.is_empty()
+  expect untouched_for(24_600).game.outcomes == [:drain]
 }
 
 test "the scoreboard has a gold coin for each one in a hat, on that hat's side" {
