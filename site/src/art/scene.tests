@@ -262,6 +262,41 @@ test "an untouched coin rolls to the first step's edge before it hops, and drain
   expect untouched_for(24_600).game.outcomes == [:drain]
 }
 
+// How far down the staircase the rules have the coin, in hundredths of a pixel.
+fn drop_of(coin: Coin) -> Int { 5800 * coin.step - coin.height }
+
+test "on every step, the coin is seen to roll forward, hops only at the edge, and never jerks" {
+  set_time_limit(120s)
+  seed = each(1..=5)
+  var play = Play(seed, Both { left: none, right: none }), hops = 0, knocks = 0
+  var line = line_under_coin(play), ticks_on_line = 0
+  for keys in if seed == 1 { List.filled(2500, neither) } else { random_keys(seed, 2500) } {
+    (before, last_line) = (copy play.game.fall.coin, line)
+    play.tick(keys)
+    coin = play.game.fall.coin
+    if before.outcome() is not none and coin.outcome() is not none { continue }
+    line = line_under_coin(play)
+    if before.outcome() is not none { continue }
+
+    // It moves as the rules move it, to within a quarter of a pixel and a pixel's rounding.
+    expect (100 * (line - last_line) - (drop_of(coin) - drop_of(before))).abs() < 125
+
+    // While it rolls, it never goes back, and as its time runs out it never stops.
+    ticks_on_line = if line == last_line and coin.ticks > 110 { ticks_on_line + 1 } else { 0 }
+    if before.height == 0 and coin.height == 0 {
+      expect last_line <= line <= front_edge(coin.step) and ticks_on_line <= 20
+    }
+
+    if coin.hit is some(:knock(_)) { knocks += 1 }
+    if coin.hit is some(:edge) {
+      expect line == front_edge(before.step)
+      hops += 1
+    }
+  }
+
+  expect if seed == 1 { hops > 10 } else { hops > 0 and knocks > 0 }
+}
+
 test "the scoreboard has a gold coin for each one in a hat, on that hat's side" {
   var play = Play(3, Both { left: :tourist, right: :tap_dancer })
   while play.game.outcomes.size < 2 { play.tick(neither) }
