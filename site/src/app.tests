@@ -60,7 +60,7 @@ test "each key lifts its own side and pins the other, until it's let go" {
 test "the canvas shows the coin, and a left shoe leaving the first step" {
   tab = start_match()
   wait(100ms)
-  expect pixel(tab, 207, 102) == gold
+  expect pixel(tab, 207, 95) == gold
   expect pixel(tab, 237, 158) == red and pixel(tab, 179, 158) == blue
   tab.key_down("a")
   wait(200ms)

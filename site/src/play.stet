@@ -1,14 +1,17 @@
 // A match as it's watched: the game, who's playing it, how fast it runs and where the camera is.
 import ./art/effects { Effects }
 import ./art/layout
+import ./art/rolling
+import ./art/station { tread_front }
 import ./controls { Controls }
 import ./cue { Cue }
+import ./rules/coin { ticks_on_step }
 import ./rules/crowd { Seed }
 import ./rules/feet { Foot }
 import ./rules/game { Fall, Game }
 import ./rules/robot { Robot, Skill }
 import ./rules/side { Both, Side }
-import ./rules/stairs { pixel }
+import ./rules/stairs { concourse, pixel, step_height }
 import ./rules/turns { turns_only_at_something }
 
 const tick_ms = 1000.0 / 120.0
@@ -29,12 +32,18 @@ pub type Play {
   pub readonly game: Game,
   pub readonly ticks: Int = 0,
   pub readonly effects: Effects = Effects(),
+  pub readonly forward: Int = rolling.doors,  // This is how far forward the coin is drawn.
   latest_cues: List<Cue> = [],
   robots: Both<Robot?>,
   camera: Int = 0,  // This is the scroll, in hundredths of a pixel.
   unspent_ms: F64 = 0.0,
   tensed_ms: F64 = 0.0,  // This counts from the frame in which feet last tensed.
 }
+  // The coin is never drawn past the edge, and is within half a pixel of it as its time runs out.
+  claim @forward <= rolling.edge
+  claim if @game.fall.coin.step < concourse and @game.fall.coin.ticks + 1 >= ticks_on_step {
+    @forward >= rolling.edge - pixel / 2
+  }
 
 // A side that has no skill is played by a person.
 pub fn Play.new(seed: Seed, skills: Both<Skill?>) -> Play {
@@ -107,6 +116,12 @@ pub fn Play.tick(edit self, keys: Both<Bool>) {
     turns_only_at_something(old @game.fall, @game.fall)
   }
 
+  // That goes for its hop off a step too, when it's drawn on that step's front edge.
+  claim if old @game.fall.coin.outcome() is none and @game.fall.coin.hit is some(:edge) {
+    layout.coin_bottom(@game.fall.coin, @forward)
+      == layout.ground(old @game.fall.coin.step) + tread_front
+  }
+
   // A person's key reaches the rules just as it's held, even against a robot.
   claim before Game.tick(_, given) {
     every side: Side {
@@ -128,9 +143,19 @@ pub fn Play.tick(edit self, keys: Both<Bool>) {
   before = copy @game.fall.coin
   held = @keys_in_effect(keys)
   @game.tick(held)
+
+  // A hop is from the tread, when the coin's time there is up.
+  prove if before.outcome() is none and @game.fall.coin.hit is some(:edge) {
+    @game.fall.coin.step == before.step + 1
+      and @game.fall.coin.height == step_height
+      and @game.fall.coin.ticks == 0
+      and before.ticks + 1 >= ticks_on_step
+  }
+
   @ticks += 1
   @latest_cues = cue.cues(before, @game)
-  @effects.tick(@game.fall.coin, @latest_cues)
+  @forward = rolling.next(@forward, @game.fall.coin)
+  @effects.tick(@game.fall.coin, @forward, @latest_cues)
   @camera += (layout.scroll_for(@game.fall.coin.step) * pixel - @camera) / camera_lag
 }
 

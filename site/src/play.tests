@@ -43,7 +43,7 @@ test "the camera keeps a falling coin in view" {
     play.tick(neither)
     coin = play.game.fall.coin
     if coin.step > 0 {
-      expect 40 <= layout.coin_bottom(coin) - play.scroll() <= screen_height - 30
+      expect 40 <= layout.coin_bottom(coin, play.forward) - play.scroll() <= screen_height - 30
     }
   }
 }

@@ -22,8 +22,8 @@ pub type Effects { trail: List<Point> = [], bursts: List<Burst> = [], shout: Sho
 
 pub fn Effects.new() -> Effects { Effects {} }
 
-pub fn Effects.tick(edit self, coin: Coin, cues: [Cue]) {
-  at = Point { x: screen_x(coin.x), y: coin_bottom(coin) - radius }
+pub fn Effects.tick(edit self, coin: Coin, forward: Int, cues: [Cue]) {
+  at = Point { x: screen_x(coin.x), y: coin_bottom(coin, forward) - radius }
   if coin.outcome() is none { @trail.insert(0, at) } else { @trail.clear() }
   @trail.truncate(trail_ticks)
   for edit burst in @bursts { burst.age += 1 }

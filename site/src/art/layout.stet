@@ -10,7 +10,10 @@ pub fn screen_x(x: Int) -> Int { middle + x / pixel }
 // The line that a step's shoes stand on. On the concourse, it's level with the brims of the hats.
 pub fn ground(step: Int) -> Int { 104 + step * step_pixels }
 
-pub fn coin_bottom(coin: Coin) -> Int { ground(coin.step) - coin.height / pixel }
+// A coin that has rolled `forward` on its tread is lower on the screen.
+pub fn coin_bottom(coin: Coin, forward: Int) -> Int {
+  ground(coin.step) - (coin.height - forward).floor_div(pixel)
+}
 
 // At this scroll, all the slow steps and the hats are in view together.
 pub const lowest_scroll = ground(concourse) + 46 - screen_height

@@ -40,8 +40,8 @@ pub fn draw_face(edit picture: Picture, x: Int, y: Int, turn: Int = 0) {
   if half_width > 2 { picture.fill(x, y - 2, 1, 4, :tan) }
 }
 
-pub fn draw_coin(edit picture: Picture, coin: Coin, ticks: Int) {
-  draw_face(edit picture, screen_x(coin.x), coin_bottom(coin) - radius, turn: ticks / 5)
+pub fn draw_coin(edit picture: Picture, coin: Coin, forward: Int, ticks: Int) {
+  draw_face(edit picture, screen_x(coin.x), coin_bottom(coin, forward) - radius, turn: ticks / 5)
 }
 
 // While lifted feet could reach the coin, an arrow shows whose hat a stamp would send it toward.
@@ -62,9 +62,9 @@ pub fn draw_sinking(edit picture: Picture, coin: Coin, ticks: Int) {
   (goal, room) = if coin.outcome() is some(:hat(side)) { (hat_x(side), 28) } else { (middle, 16) }
   start = screen_x(coin.x)
   x = start + (start.clamp(goal - room, goal + room) - start).clamp(-2 * ticks, 2 * ticks)
-  rim = coin_bottom(coin) + 3
+  rim = ground(coin.step) + 3
   var sunk = Picture { scroll: picture.scroll }
-  draw_face(edit sunk, x, coin_bottom(coin) - radius + ticks / 2, turn: ticks / 3)
+  draw_face(edit sunk, x, ground(coin.step) - radius + ticks / 2, turn: ticks / 3)
   for block in sunk.blocks {
     top = block.y + picture.scroll
     picture.fill(block.x, top, block.width, min(block.height, rim - top), block.color)

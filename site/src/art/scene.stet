@@ -41,7 +41,7 @@ fn draw_world(play: Play) -> Picture {
   money.draw_aim(edit picture, play.game.fall)
   coin = play.game.fall.coin
   if coin.outcome() is none {
-    money.draw_coin(edit picture, coin, play.ticks)
+    money.draw_coin(edit picture, coin, play.forward, play.ticks)
   } else {
     money.draw_sinking(edit picture, coin, play.game.rested)
   }

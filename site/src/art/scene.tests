@@ -43,7 +43,10 @@ fn tread_line(play: Play, step: Int) -> Int { 104 + 58 * step - play.scroll() }
 
 fn coin_middle(play: Play) -> (Int, Int) {
   coin = play.game.fall.coin
-  (208 + coin.x / 100, tread_line(play, coin.step) - coin.height / 100 - 5)
+  (
+    208 + coin.x / 100,
+    tread_line(play, coin.step) - (coin.height - play.forward).floor_div(100) - 5,
+  )
 }
 
 // The box that stands on `x` and `sole`, with a ? for each pixel that the coin may cover.
@@ -143,10 +146,11 @@ test "everything on the coin's step is in full view by the time that the coin co
 }
 
 // A pixel of whatever the coin has hit, and the color that it should be. Treads don't steer it.
-fn evidence(coin: Coin, step: Int) -> (Int, Int, Color)? {
+fn evidence(coin: Coin, forward: Int, step: Int) -> (Int, Int, Color)? {
   match try coin.hit {
     :tread | :edge => none
-    :wall => (screen_x(coin.x) + (if coin.x < 0 { -14 } else { 16 }), coin_bottom(coin) - 5, :tan)
+    :wall =>
+      (screen_x(coin.x) + (if coin.x < 0 { -14 } else { 16 }), coin_bottom(coin, forward) - 5, :tan)
     :drum => (
       screen_x(if coin.x < 0 { -15300 } else { 15300 }),
       ground(step) + 15,
@@ -168,11 +172,15 @@ test "whenever the coin is steered, the frame shows what it hit" {
     play.tick(neither)
     coin = play.game.fall.coin
     if coin.speed == before.speed or coin.step == 0 { continue }
-    (x, y, expected) = evidence(coin, before.step) else panic("the coin turned by itself")
+    (x, y, expected) =
+      evidence(coin, play.forward, before.step) else panic("the coin turned by itself")
     picture = draw(play, :playing)
     expect color_at(picture, x, y - play.scroll()) == expected
-    expect color_at(picture, screen_x(coin.x) + 1, coin_bottom(coin) - 5 - play.scroll())
-      == Color.gold
+    expect color_at(
+      picture,
+      screen_x(coin.x) + 1,
+      coin_bottom(coin, play.forward) - 5 - play.scroll(),
+    ) == Color.gold
     turns += 1
   }
 
@@ -210,11 +218,14 @@ fn seen_to_hit(play: Play, step: Int) -> Text {
       }
 
       expect (x - 208 - thing.x / 100).abs() <= half_width + 5 and y + 5 >= tread - height
+
+      // Even at the front edge, the coin's widest part is beside the thing, and not below it.
+      expect y < tread
       name
     }
     some(:knock(shoe)) => {
       expect shows_whole(picture, play, shoe, tread)
-      expect (x - 208 - shoe.x / 100).abs() <= 27 and y + 5 >= tread - 16
+      expect (x - 208 - shoe.x / 100).abs() <= 27 and y + 5 >= tread - 16 and y < tread
       "stamp"
     }
     else => panic("the coin turned by itself")
@@ -265,18 +276,28 @@ test "an untouched coin rolls to the first step's edge before it hops, and drain
 // How far down the staircase the rules have the coin, in hundredths of a pixel.
 fn drop_of(coin: Coin) -> Int { 5800 * coin.step - coin.height }
 
-test "on every step, the coin is seen to roll forward, hops only at the edge, and never jerks" {
-  set_time_limit(120s)
-  seed = each(1..=5)
-  var play = Play(seed, Both { left: none, right: none }), hops = 0, knocks = 0
+// Checks the drawn coin in each tick, and says which steps it hopped off or was knocked off.
+fn watch_coin(seed: Seed, presses: [Both<Bool>]) -> List<Text> {
+  var play = Play(seed, Both { left: none, right: none }), seen = List<Text>()
   var line = line_under_coin(play), ticks_on_line = 0
-  for keys in if seed == 1 { List.filled(2500, neither) } else { random_keys(seed, 2500) } {
+  for keys in presses {
     (before, last_line) = (copy play.game.fall.coin, line)
     play.tick(keys)
     coin = play.game.fall.coin
-    if before.outcome() is not none and coin.outcome() is not none { continue }
+    if before.outcome() is not none {
+      // The camera takes half a second to get back up to the next coin.
+      while play.game.fall.coin.step > 0 or play.game.fall.coin.ticks < 60 { play.tick(neither) }
+      line = line_under_coin(play)
+      continue
+    }
+
     line = line_under_coin(play)
-    if before.outcome() is not none { continue }
+
+    // No banner hides the roll.
+    if coin.ticks == 110 and coin.outcome() is none {
+      expect color_at(draw(play, :playing), screen_x(coin.x), line - 10 - play.scroll())
+        == Color.gold
+    }
 
     // It moves as the rules move it, to within a quarter of a pixel and a pixel's rounding.
     expect (100 * (line - last_line) - (drop_of(coin) - drop_of(before))).abs() < 125
@@ -287,14 +308,22 @@ test "on every step, the coin is seen to roll forward, hops only at the edge, an
       expect last_line <= line <= front_edge(coin.step) and ticks_on_line <= 20
     }
 
-    if coin.hit is some(:knock(_)) { knocks += 1 }
+    if coin.hit is some(:knock(_)) { seen.push("knock {before.step}") }
     if coin.hit is some(:edge) {
       expect line == front_edge(before.step)
-      hops += 1
+      seen.push("hop {before.step}")
     }
   }
 
-  expect if seed == 1 { hops > 10 } else { hops > 0 and knocks > 0 }
+  seen
+}
+
+test "on every step, the coin is seen to roll forward, hops only at the edge, and never jerks" {
+  set_time_limit(120s)
+  var seen = watch_coin(1, List.filled(2500, neither))
+  for seed in 2..=9 { seen.append(watch_coin(seed, random_keys(seed, 5000))) }
+  for step in 0..=9 { expect seen.has("hop {step}") }
+  for step in 1..=9 { expect seen.has("knock {step}") }
 }
 
 test "the scoreboard has a gold coin for each one in a hat, on that hat's side" {

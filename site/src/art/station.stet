@@ -8,7 +8,7 @@ import ./picture { Picture, middle, screen_width }
 
 // How far a tread reaches behind and in front of the line that shoes stand on.
 pub const tread_back = 10
-const tread_front = 4
+pub const tread_front = 4
 
 const riser_height = step_pixels - tread_back - tread_front
 

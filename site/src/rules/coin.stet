@@ -22,7 +22,7 @@ const least_bounce = 40
 const full_lift = 48
 
 // The coin reaches a step's front edge this long after it left the step above.
-const ticks_on_step = 190
+pub const ticks_on_step = 190
 
 // A stamp misses a coin that's higher than a lifted shoe.
 pub const lift_height = 16 * pixel
