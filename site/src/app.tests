@@ -542,6 +542,13 @@ fn is_in_view(box: BoundingBox, width: Int, height: Int) -> Bool {
   0.0 <= box.x <= F64(width) - box.width and 0.0 <= box.y <= F64(height) - box.height
 }
 
+test "all of Drop the coin is in view on the first screen" {
+  (width, height) = (568, 320)
+  tab = open_tab("/")
+  tab.resize(width, height)
+  expect is_in_view(tab.bounding_box("Drop the coin"), width, height)
+}
+
 test "a pause leaves the pads in their places, and all is in view with nothing covered" {
   set_time_limit(120s)
   (width, height) = each((568, 320), (360, 640), (844, 390), (1366, 650), (320, 568), (700, 500))
