@@ -542,11 +542,22 @@ fn is_in_view(box: BoundingBox, width: Int, height: Int) -> Bool {
   0.0 <= box.x <= F64(width) - box.width and 0.0 <= box.y <= F64(height) - box.height
 }
 
-test "all of Drop the coin is in view on the first screen" {
-  (width, height) = (568, 320)
+test "the staircase, the choices and Drop the coin are in view on the first screen, at any size" {
+  set_time_limit(120s)
   tab = open_tab("/")
-  tab.resize(width, height)
-  expect is_in_view(tab.bounding_box("Drop the coin"), width, height)
+  var cut_off = List<(Int, Int)>()
+  for long in [568, 640, 740, 844, 1366] {
+    for short in [320, 360, 390, 500, 650] {
+      for (width, height) in [(long, short), (short, long)] {
+        tab.resize(width, height)
+        boxes = tab.bounding_boxes(css("canvas, button, input"))
+        if not boxes.all(box => is_in_view(box, width, height)) { cut_off.push((width, height)) }
+        expect boxes[0].height >= 160.0
+      }
+    }
+  }
+
+  expect cut_off == []
 }
 
 test "a pause leaves the pads in their places, and all is in view with nothing covered" {
