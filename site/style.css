@@ -29,21 +29,25 @@ main {
 .left { --side: var(--red) }
 .right { --side: var(--blue) }
 
-/* The canvas is as large as it can be while the deck still fits under it. */
+/* The canvas is as large as it can be while the deck still fits under it, even if the deck wraps. */
 .cabinet {
   display: flex;
   flex-direction: column;
   width: min(100%, (100svh - var(--deck-height)) * 416 / 264);
+  max-height: 100svh;
   margin-inline: auto;
 }
 
 canvas {
   width: 100%;
+  min-height: 0;
+  object-fit: contain;
   image-rendering: pixelated;
 }
 
 .deck {
   display: flex;
+  flex: none;
   flex-flow: row wrap;
   align-items: center;
   justify-content: center;
