@@ -414,3 +414,20 @@ test "the hats, and the strips on the steps above them, are where a coin would s
   strip = pixels.letters(picture, 0, ground(9) + 5 - play.scroll(), 416, 1)[0]
   expect strip.find_last('r') == 183 and strip.find('b') == 232
 }
+
+// A number that depends on every pixel of the first two steps.
+fn fingerprint(play: Play) -> Int {
+  var sum = 0
+  for line in letters(draw(play, :playing), 0, 104, 416, 120) {
+    for letter in line.bytes { sum = (31 * sum + letter) % 1_000_000_007 }
+  }
+
+  sum
+}
+
+// These were recorded before crowds could walk, and only a change to the art should change them.
+test "a standing crowd looks as it always has" {
+  expect fingerprint(after_holding(:left, 0)) == 674742150
+  expect fingerprint(after_holding(:left, 120)) == 922386362
+  expect fingerprint(after_holding(:right, 30)) == 261626632
+}

@@ -30,7 +30,9 @@ pub fn draw_legs(edit picture: Picture, fall: Fall, ticks: Int) {
   for step, row in fall.crowd {
     y = ground(step)
     if not picture.shows(y - step_pixels, y + 4) { continue }
-    left_shoes = row.things.filter(thing => thing.kind == :shoe(:left))
+    left_shoes = row.things
+      .filter(thing => thing.kind == :shoe(:left))
+      .sorted_by(shoe => (shoe.x < 0, shoe.x.abs()))
 
     // The row's layout picks its outfits, so they're the same in every frame, and no two are alike.
     var rng = random.stream(row.things.sum(thing => thing.x.abs()), step)

@@ -1,16 +1,13 @@
 // Lays out a crowd from a seed. Only the right half of each step is chosen, and Row mirrors it.
 import random { Rng }
-import ./row { Kind, Row, Thing }
+import ./row { Kind, Row, Thing, least_gap, least_spread, line_gap }
 import ./stairs { Step, concourse, pixel, wall }
 
 pub type Seed = Int where 1 <= it <= 9999, "Choose a crowd from 1 to 9999."
 
 // How far each shoe is from the middle of its commuter. They all face up the stairs, so their left
 // is ours.
-pub const stride = 18 * pixel
-
-// The coin fits through any gap with room to rattle.
-const least_gap = 13 * pixel
+pub const stride = least_spread / 2
 
 // On the first step, one toe of each side is this far from the coin's path.
 const face_off_gap = 10 * pixel
@@ -74,7 +71,7 @@ fn right_half(step: Step, edit rng: Rng) -> List<Thing> {
     return [Thing { kind: :shoe(:right), x: stride }] + fill(half_width + least_gap, edit rng)
   }
 
-  fill((least_gap + pixel) / 2, edit rng)
+  fill(line_gap, edit rng)
 }
 
 // There's one row for each step.

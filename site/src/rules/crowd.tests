@@ -53,3 +53,13 @@ test "on the first step, each side has a shoe that would knock the coin its own 
     expect gather(seed, 0)[1].shoe_near(side, 0)?.x == -side.sign * 21 * pixel
   }
 }
+
+test "each step is listed from left to right, and is its own mirror image" (
+  seed: Seed,
+  number: u8,
+) {
+  for row in gather(seed, number) {
+    expect row.things == row.things.sorted_by(thing => thing.x)
+    expect row.things.reversed() == row.things.map(thing => thing.mirrored())
+  }
+}

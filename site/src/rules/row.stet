@@ -5,6 +5,16 @@ import ./stairs { coin_radius, pixel, wall }
 // A stamp reaches a coin whose middle is this close to the shoe's.
 pub const stamp_reach = 27 * pixel
 
+// The coin fits through any gap with room to rattle.
+pub const least_gap = 13 * pixel
+
+// A suitcase's edge stays this far from the center line, so an untouched coin passes it.
+pub const line_gap = 7 * pixel
+
+// How far apart a commuter's shoes can be, middle to middle.
+pub const least_spread = 36 * pixel
+pub const most_spread = 54 * pixel
+
 pub type Kind = shoe(Side) | briefcase | trolley
 
 pub fn Kind.half_width(self) -> Int {
@@ -23,8 +33,13 @@ pub fn Kind.height(self) -> Int {
   }
 }
 
-// Nothing stands on the center line, where it would have to send the coin to one side.
-pub data Thing { kind: Kind, x: Int } where kind.half_width() + coin_radius <= x.abs() <= wall
+// Only a shoe can be on the center line, since only a shoe has a side to send the coin to.
+pub data Thing { kind: Kind, x: Int }
+  where x.abs() <= wall and (kind is :shoe(_) or x.abs() >= kind.half_width() + line_gap)
+
+pub fn Thing.left_edge(self) -> Int { @x - @kind.half_width() }
+
+pub fn Thing.right_edge(self) -> Int { @x + @kind.half_width() }
 
 pub fn Thing.mirrored(self) -> Thing {
   Thing { kind: if @kind is :shoe(side) { :shoe(side.rival()) } else { @kind }, x: -@x }
@@ -37,33 +52,62 @@ pub fn Thing.can_knock(self, side: Side, x: Int) -> Bool {
   @kind == :shoe(side) and (x - @x).abs() <= stamp_reach
 }
 
-pub type Row { pub readonly things: List<Thing> }
-  // For each left shoe there's a right shoe in the mirror-image place, and suitcases pair up too.
-  claim every thing in @things { @things.has(thing.mirrored()) }
-
-pub fn Row.new(half: [Thing]) -> Row { Row { things: half + half.map(thing => thing.mirrored()) } }
-
-// The thing that a coin at `x` is in line with. Like `shoe_near`, this answers for the left by
-// looking in the mirror, so that the order of the list can't favor a side.
-pub fn Row.thing_at(self, x: Int) -> Thing? {
-  claim if result is some(thing) { @things.has(thing) and thing.is_in_line(x) }
-  claim if result is none {
-    every thing in @things { not thing.is_in_line(x) }
+// Whether the things are in order from left to right, and clear of each other and the walls.
+fn are_spaced(things: [Thing]) -> Bool {
+  every j in 0..things.size {
+    things[j].left_edge() >= least_gap - wall
+      and things[j].right_edge() <= wall - least_gap
+      and every i in 0..j { things[j].left_edge() - things[i].right_edge() >= least_gap }
   }
-
-  found = try @things.first_where(thing => thing.is_in_line(x.abs()))
-  if x < 0 { found.mirrored() } else { found }
 }
 
-// The shoe of this side whose stamp would reach a coin at `x`.
-pub fn Row.shoe_near(self, side: Side, x: Int) -> Thing? {
-  claim if result is some(shoe) { @things.has(shoe) and shoe.can_knock(side, x) }
-  claim if result is none {
-    every thing in @things { not thing.can_knock(side, x) }
+fn are_a_pair(left: Thing, right: Thing) -> Bool {
+  left.kind == :shoe(:left)
+    and right.kind == :shoe(:right)
+    and least_spread <= right.x - left.x <= most_spread
+}
+
+// Whether each shoe is beside its commuter's other shoe, with the left one on the left.
+fn are_paired(things: [Thing]) -> Bool {
+  every i in 0..things.size {
+    match things[i].kind {
+      :shoe(:left) => i + 1 < things.size and are_a_pair(things[i], things[i + 1])
+      :shoe(:right) => i > 0 and are_a_pair(things[i - 1], things[i])
+      else => true
+    }
+  }
+}
+
+pub type Row { pub readonly things: List<Thing> }
+  // The coin is never squeezed, and nobody's legs cross.
+  claim are_spaced(@things)
+  claim are_paired(@things)
+
+// A row that's its own mirror image, given what's right of the center line, from the middle
+// outward.
+pub fn Row.new(half: [Thing]) -> Row {
+  things = half.reversed().map(thing => thing.mirrored()) + half
+  if not (are_spaced(things) and are_paired(things)) { panic("a row was laid out wrongly") }
+  Row { things }
+}
+
+// The thing that a coin at `x` is in line with. There's never a second, so the order of the list
+// can't favor a side.
+pub fn Row.thing_at(self, x: Int) -> Thing? {
+  claim if result is some(thing) { @things.has(thing) and thing.is_in_line(x) }
+  claim every thing in @things {
+    if thing.is_in_line(x) { result == thing }
   }
 
-  is_mirrored = side == :left
-  seen_at = if is_mirrored { -x } else { x }
-  found = try @things.first_where(thing => thing.can_knock(:right, seen_at))
-  if is_mirrored { found.mirrored() } else { found }
+  @things.first_where(thing => thing.is_in_line(x))
+}
+
+// The one shoe of this side whose stamp would reach a coin at `x`.
+pub fn Row.shoe_near(self, side: Side, x: Int) -> Thing? {
+  claim if result is some(shoe) { @things.has(shoe) and shoe.can_knock(side, x) }
+  claim every shoe in @things {
+    if shoe.can_knock(side, x) { result == shoe }
+  }
+
+  @things.first_where(thing => thing.can_knock(side, x))
 }
