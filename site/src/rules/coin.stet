@@ -63,8 +63,10 @@ pub fn Coin.outcome(self) -> Outcome? {
   if @step == concourse and @height == 0 and @x.abs() <= hat_edge { outcome_at(@x) } else { none }
 }
 
-// The direction that leads away from a thing. From dead center, that's toward the drain.
+// The direction that leads away from a thing. From dead center, that's toward the drain, or toward
+// a shoe's own hat if it's on the center line.
 pub fn Coin.away_from(self, thing: Thing) -> Int {
+  if @x == 0 and thing.x == 0 and thing.kind is :shoe(side) { return side.sign }
   offset = if @x == thing.x { -thing.x } else { @x - thing.x }
   if offset < 0 { -1 } else { 1 }
 }

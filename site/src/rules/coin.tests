@@ -64,6 +64,14 @@ test "a stamp knocks it off the step and away from the shoe, even toward the wro
   expect stamped_at(6000).speed == 78
 }
 
+test "from dead center it goes toward the drain, or toward a shoe's own hat on the center line" {
+  side = each(Side.left, Side.right)
+  for (x, speed) in [(-25, 42), (25, -42), (0, side.sign * 42)] {
+    shoe = Thing { kind: :shoe(side), x }
+    expect Coin { x, height: 900 }.bounced_off(shoe, Feet(), 1000)?.speed == speed
+  }
+}
+
 test "a longer lift knocks harder, up to a limit" {
   expect stamped_at(3000, lift: 10).speed == -40
   expect stamped_at(3000, lift: 140).speed == -78
