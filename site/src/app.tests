@@ -73,7 +73,7 @@ test "the canvas has the picture that the other tests read, in all eight colors"
   tab = start_match()
   tab.press("escape")
   wait(100ms)
-  picture = scene.draw(Play(12, Both { left: none, right: none }), :paused)
+  picture = scene.draw(Play(12, :standing, Both { left: none, right: none }), :paused)
   for color in Color.all {
     // These are the blocks whose last pixel is on the screen, with nothing in front of it.
     var corners = List<(Int, Int)>()

@@ -12,7 +12,7 @@ fn next_remark(edit game: Game, side: Side?) -> Text {
 }
 
 test "a close match, from start to finish" {
-  var game = Game(12), heard = List<Text>()
+  var game = Game(12, :standing), heard = List<Text>()
   expect remark(game) == Remark { headline: "Coin 1", detail: "First to 3 wins" }
   takers: List<Side?> = [:right, none, :right, :left, :left, :left]
   for taker in takers {
@@ -37,7 +37,7 @@ test "a close match, from start to finish" {
 }
 
 test "the steps are counted down until slow motion begins" {
-  var game = Game(12), shown = List<Text>()
+  var game = Game(12, :standing), shown = List<Text>()
   while game.outcomes.is_empty() {
     if shown.last() != progress(game) { shown.push(progress(game)) }
     game.tick(Both { left: false, right: false })

@@ -2,7 +2,7 @@ import ./rules/side { Both }
 
 // Everything but the coin's ringing, while Left holds from one tick to another.
 fn cues_when_left_holds(from: Int, to: Int, ticks: Int) -> List<Cue> {
-  var game = Game(12), heard = List<Cue>()
+  var game = Game(12, :standing), heard = List<Cue>()
   for tick in 0..ticks {
     before = copy game.fall.coin
     game.tick(Both { left: from <= tick < to, right: false })

@@ -1,11 +1,11 @@
 // The proof that a whole match between two people favors neither. It carries rules/fairness.stet up
 // to Play.tick, which is what the page runs. Nothing here runs on the page.
 import ./play { Play }
-import ./rules/crowd { Seed }
+import ./rules/crowd { Gait, Seed }
 import ./rules/fairness
 import ./rules/side { Both, Side }
 
-fn start(seed: Seed) -> Play { Play(seed, Both { left: none, right: none }) }
+fn start(seed: Seed, gait: Gait) -> Play { Play(seed, gait, Both { left: none, right: none }) }
 
 fn after(play: Play, keys: Both<Bool>) -> Play {
   var next = play
@@ -51,12 +51,12 @@ proof fn each_tick_is_fair(one: Play, other: Play, keys: Both<Bool>) {
 // Whether `one` is a match from its start, tick by tick, when these keys are held, and `other` is
 // the match with the same number when the players trade keys. They stop at the end of the match, if
 // not before.
-spec fn are_traded(seed: Seed, keys: [Both<Bool>], one: [Play], other: [Play]) -> Bool {
+spec fn are_traded(seed: Seed, gait: Gait, keys: [Both<Bool>], one: [Play], other: [Play]) -> Bool {
   one.size == keys.size + 1
     and other.size == keys.size + 1
-    and start(seed) returns _
-    and identical(one[0], start(seed))
-    and identical(other[0], start(seed))
+    and start(seed, gait) returns _
+    and identical(one[0], start(seed, gait))
+    and identical(other[0], start(seed, gait))
     and every i in 0..keys.size {
       not one[i].game.is_over()
         and leads_to(one[i], keys[i], one[i + 1])
@@ -66,12 +66,13 @@ spec fn are_traded(seed: Seed, keys: [Both<Bool>], one: [Play], other: [Play]) -
 
 pub proof fn each_match_is_fair(
   seed: Seed,
+  gait: Gait,
   keys: [Both<Bool>],
   one: [Play],
   other: [Play],
   tick: Int,
 ) {
-  require are_traded(seed, keys, one, other) and 0 <= tick <= keys.size
+  require are_traded(seed, gait, keys, one, other) and 0 <= tick <= keys.size
   claim are_mirrored(one[tick], other[tick])
   claim every side: Side {
     one[tick].game.score(side) == other[tick].game.score(side.rival())
@@ -79,7 +80,7 @@ pub proof fn each_match_is_fair(
   }
 
   if tick > 0 {
-    each_match_is_fair(seed, keys, one, other, tick - 1)
+    each_match_is_fair(seed, gait, keys, one, other, tick - 1)
     each_tick_is_fair(one[tick - 1], other[tick - 1], keys[tick - 1])
   }
 }

@@ -6,7 +6,7 @@ import ./art/station { tread_front }
 import ./controls { Controls }
 import ./cue { Cue }
 import ./rules/coin { ticks_on_step }
-import ./rules/crowd { Seed }
+import ./rules/crowd { Gait, Seed }
 import ./rules/feet { Foot }
 import ./rules/game { Fall, Game }
 import ./rules/robot { Robot, Skill }
@@ -46,12 +46,12 @@ pub type Play {
   }
 
 // A side that has no skill is played by a person.
-pub fn Play.new(seed: Seed, skills: Both<Skill?>) -> Play {
+pub fn Play.new(seed: Seed, gait: Gait, skills: Both<Skill?>) -> Play {
   claim every side: Side { result.is_person(side) == (skills.of(side) is none) }
-  claim result.game == Game(seed)
+  claim result.game == Game(seed, gait)
 
   Play {
-    game: Game(seed),
+    game: Game(seed, gait),
     robots: Both {
       left: skills.left.map(skill => Robot(:left, skill, seed)),
       right: skills.right.map(skill => Robot(:right, skill, seed)),

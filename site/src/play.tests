@@ -4,7 +4,7 @@ import ./rules/stairs { Step, concourse }
 
 const neither = Both { left: false, right: false }
 
-fn two_people() -> Play { Play(1, Both { left: none, right: none }) }
+fn two_people() -> Play { Play(1, :standing, Both { left: none, right: none }) }
 
 test "a second is 120 ticks at any frame rate" {
   frames = each(10, 60, 144)
@@ -38,7 +38,7 @@ test "a frame that stalls doesn't skip the action" {
 }
 
 test "the camera keeps a falling coin in view" {
-  var play = Play(each(1..=10), Both { left: :tap_dancer, right: :commuter })
+  var play = Play(each(1..=10), :standing, Both { left: :tap_dancer, right: :commuter })
   while not play.game.is_over() {
     play.tick(neither)
     coin = play.game.fall.coin
@@ -75,7 +75,7 @@ test "two presses tie when one comes just before a long frame and the other just
 }
 
 test "a pause frees a person who has let go from a tie, but not the computer" {
-  var play = Play(1, Both { left: none, right: :commuter })
+  var play = Play(1, :standing, Both { left: none, right: :commuter })
   while play.game.fall.feet.right.stance != :tensing { play.tick(neither) }
   play.tick(Both { left: true, right: false })
   expect play.game.fall.feet.left.stance == :jammed
@@ -148,8 +148,8 @@ test "letting go stamps, however soon it comes and however soon the key is press
 
 // The proofs count in ticks, so this covers the frames and the slow motion that hand the ticks out.
 test "frame by frame, two people who trade keys see the same match in the mirror" (seed: Seed) {
-  var one = Play(seed, Both { left: none, right: none }), controls = Controls()
-  var other = Play(seed, Both { left: none, right: none }), traded = Controls()
+  var one = Play(seed, :standing, Both { left: none, right: none }), controls = Controls()
+  var other = Play(seed, :standing, Both { left: none, right: none }), traded = Controls()
   for frame, keys in random_keys(seed, 2500) {
     if one.game.is_over() { break }
     for side in Side.all {
@@ -172,7 +172,9 @@ test "frame by frame, two people who trade keys see the same match in the mirror
 
 // A number that depends on where the coin and the feet were in every frame of a match.
 fn fingerprint(seed: Seed, opponent: Skill?) -> Int {
-  var play = Play(seed, Both { left: none, right: opponent }), controls = Controls(), sum = 0
+  var play = Play(seed, :standing, Both { left: none, right: opponent })
+  var controls = Controls()
+  var sum = 0
   for frame, keys in random_keys(seed, 2500) {
     for side in Side.all { hold(edit controls, side, keys.of(side)) }
     _ = play.advance([16.7, 4.0, 33.3, 7.0, 120.0][frame % 5], edit controls)

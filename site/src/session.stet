@@ -20,7 +20,9 @@ var held = Controls()
 fn any_seed() -> Seed { 1 + Random.below(9999) }
 
 // Two robots play behind the title.
-fn demo() -> Play { Play(any_seed(), Both { left: :commuter, right: :commuter }) }
+fn demo() -> Play {
+  Play(any_seed(), :standing, Both { left: :commuter, right: :commuter })
+}
 
 pub fn is_in_match() -> Bool { @phase is :playing | :paused }
 
@@ -35,7 +37,7 @@ pub fn choose_opponent(skill: Skill?) { @opponent = skill }
 
 pub fn start(crowd_seed: Seed) {
   @seed = crowd_seed
-  @showing = Play(crowd_seed, Both { left: none, right: @opponent })
+  @showing = Play(crowd_seed, :standing, Both { left: none, right: @opponent })
   go_to(:playing)
 }
 

@@ -13,7 +13,7 @@ import ./wardrobe
 const neither = Both { left: false, right: false }
 
 fn after_holding(side: Side, ticks: Int) -> Play {
-  var play = Play(1, Both { left: none, right: none })
+  var play = Play(1, :standing, Both { left: none, right: none })
   for _ in 0..ticks {
     play.tick(Both { left: side == :left, right: side == :right })
   }
@@ -132,7 +132,7 @@ test "in every stance, each commuter is drawn standing on at least one foot" {
 test "everything on the coin's step is in full view by the time that the coin could hit it" (
   seed: Seed,
 ) {
-  var play = Play(seed, Both { left: none, right: none })
+  var play = Play(seed, :standing, Both { left: none, right: none })
   for step in 1..=9 {
     while play.game.fall.coin.step < step or play.game.fall.coin.height > 2200 {
       play.tick(neither)
@@ -166,7 +166,7 @@ fn evidence(coin: Coin, forward: Int, step: Int) -> (Int, Int, Color)? {
 }
 
 test "whenever the coin is steered, the frame shows what it hit" {
-  var play = Play(each(1..=3), Both { left: :tourist, right: :commuter }), turns = 0
+  var play = Play(each(1..=3), :standing, Both { left: :tourist, right: :commuter }), turns = 0
   while play.game.outcomes.size < 3 {
     before = copy play.game.fall.coin
     play.tick(neither)
@@ -236,7 +236,7 @@ test "however two people play, the coin is seen to meet the whole of what steers
   set_time_limit(120s)
   var seen = Set<Text>()
   for seed in 1..=12 {
-    var play = Play(seed, Both { left: none, right: none })
+    var play = Play(seed, :standing, Both { left: none, right: none })
     for keys in random_keys(seed, 10_000) {
       before = copy play.game.fall.coin
       play.tick(keys)
@@ -258,7 +258,7 @@ fn line_under_coin(play: Play) -> Int {
 fn front_edge(step: Int) -> Int { 108 + 58 * step }
 
 fn untouched_for(ms: Int) -> Play {
-  var play = Play(12, Both { left: none, right: none }), controls = Controls()
+  var play = Play(12, :standing, Both { left: none, right: none }), controls = Controls()
   for _ in 0..ms by 10 { _ = play.advance(10.0, edit controls) }
   play
 }
@@ -278,7 +278,7 @@ fn drop_of(coin: Coin) -> Int { 5800 * coin.step - coin.height }
 
 // Checks the drawn coin in each tick, and says which steps it hopped off or was knocked off.
 fn watch_coin(seed: Seed, presses: [Both<Bool>]) -> List<Text> {
-  var play = Play(seed, Both { left: none, right: none }), seen = List<Text>()
+  var play = Play(seed, :standing, Both { left: none, right: none }), seen = List<Text>()
   var line = line_under_coin(play), ticks_on_line = 0
   for keys in presses {
     (before, last_line) = (copy play.game.fall.coin, line)
@@ -327,7 +327,7 @@ test "on every step, the coin is seen to roll forward, hops only at the edge, an
 }
 
 test "the scoreboard has a gold coin for each one in a hat, on that hat's side" {
-  var play = Play(3, Both { left: :tourist, right: :tap_dancer })
+  var play = Play(3, :standing, Both { left: :tourist, right: :tap_dancer })
   while play.game.outcomes.size < 2 { play.tick(neither) }
   expect play.game.outcomes == [:hat(:right), :hat(:right)]
   picture = draw(play, :playing)
@@ -365,7 +365,7 @@ test "an arrow shows where a stamp would send the coin, only while feet are up a
 test "an arrow points where the stamp then sends the coin, in that hat's color, even the rival's" {
   var seen = Set<(Side, Side)>()
   for seed in 1..=4 {
-    var play = Play(seed, Both { left: none, right: none })
+    var play = Play(seed, :standing, Both { left: none, right: none })
     for keys in random_keys(seed, 4000) {
       play.tick(keys)
       fall = play.game.fall

@@ -5,8 +5,13 @@ import ./stairs { Step, concourse, pixel, wall }
 
 pub type Seed = Int where 1 <= it <= 9999, "Choose a crowd from 1 to 9999."
 
-// How far each shoe is from the middle of its commuter. They all face up the stairs, so their left
-// is ours.
+pub table Gait | label: Str {
+  walking      | "Walking"
+  standing     | "Standing"
+}
+
+// How far each shoe starts from the middle of its commuter. They all face up the stairs, so their
+// left is ours.
 pub const stride = least_spread / 2
 
 // On the first step, one toe of each side is this far from the coin's path.
@@ -74,11 +79,24 @@ fn right_half(step: Step, edit rng: Rng) -> List<Thing> {
   fill(line_gap, edit rng)
 }
 
+// Makes room to walk. Half of a step has one shoe for each commuter on the whole of it.
+fn thinned(half: [Thing]) -> List<Thing> {
+  shoes = half.filter(thing => thing.kind is :shoe(_))
+  match shoes.size {
+    5 => half[1..]
+    4 => shoes
+    else => half
+  }
+}
+
 // There's one row for each step.
 pub type Crowd = List<Row> where it.size == concourse + 1
 
 // The crowd that a match's coin falls through, where the first coin is number 0.
-pub fn gather(seed: Seed, coin_number: Int) -> Crowd {
+pub fn gather(seed: Seed, coin_number: Int, gait: Gait) -> Crowd {
   var rng = random.stream(seed, coin_number)
-  List.filled_by(concourse + 1, step => Row(right_half(step, edit rng)))
+  List.filled_by(concourse + 1, step => {
+    half = right_half(step, edit rng)
+    Row(if gait == :walking { thinned(half) } else { half })
+  })
 }

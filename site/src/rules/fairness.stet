@@ -3,7 +3,7 @@
 // If the players trade their key presses, everything happens in the mirror. So for each way that
 // Left can win a coin from a crowd, there's exactly one way that Right can.
 import ./coin { Coin, Hit, Outcome }
-import ./crowd { Crowd }
+import ./crowd { Crowd, Gait }
 import ./feet { Feet, Stamp }
 import ./game { Fall, Game }
 import ./row { Row }
@@ -71,24 +71,31 @@ spec fn leads_to(before: Fall, keys: Both<Bool>, after: Fall) -> Bool {
 
 // Whether `one` is a coin's fall from the top, tick by tick, when these keys are held, and `other`
 // is its fall through the same crowd when the players trade keys.
-spec fn are_traded(crowd: Crowd, keys: [Both<Bool>], one: [Fall], other: [Fall]) -> Bool {
+spec fn are_traded(
+  gait: Gait,
+  crowd: Crowd,
+  keys: [Both<Bool>],
+  one: [Fall],
+  other: [Fall],
+) -> Bool {
   one.size == keys.size + 1
     and other.size == keys.size + 1
-    and one[0] == Fall { crowd }
-    and other[0] == Fall { crowd }
+    and one[0] == Fall { gait, crowd }
+    and other[0] == Fall { gait, crowd }
     and every i in 0..keys.size {
       leads_to(one[i], keys[i], one[i + 1]) and leads_to(other[i], keys[i].swapped(), other[i + 1])
     }
 }
 
 pub proof fn each_crowd_is_fair(
+  gait: Gait,
   crowd: Crowd,
   keys: [Both<Bool>],
   one: [Fall],
   other: [Fall],
   tick: Int,
 ) {
-  require are_traded(crowd, keys, one, other) and 0 <= tick <= keys.size
+  require are_traded(gait, crowd, keys, one, other) and 0 <= tick <= keys.size
   claim are_mirrored(one[tick], other[tick])
   claim every side: Side {
     (one[tick].coin.outcome() == Outcome.hat(side))
@@ -96,7 +103,7 @@ pub proof fn each_crowd_is_fair(
   }
 
   if tick > 0 {
-    each_crowd_is_fair(crowd, keys, one, other, tick - 1)
+    each_crowd_is_fair(gait, crowd, keys, one, other, tick - 1)
     each_tick_is_fair(one[tick - 1], other[tick - 1], keys[tick - 1])
   }
 }

@@ -1,6 +1,6 @@
 // A match: one coin after another, until a hat has enough of them.
 import ./coin { Coin, Outcome }
-import ./crowd { Crowd, Seed }
+import ./crowd { Crowd, Gait, Seed }
 import ./feet { Feet }
 import ./row { Row }
 import ./side { Both, Side }
@@ -13,7 +13,7 @@ pub const coins_to_win = 3
 pub const rest_ticks = 240
 
 // One coin's trip down the stairs.
-pub data Fall { crowd: Crowd, feet: Feet = Feet(), coin: Coin = Coin {} }
+pub data Fall { gait: Gait, crowd: Crowd, feet: Feet = Feet(), coin: Coin = Coin {} }
 
 pub fn Fall.row(self) -> read Row { @crowd[@coin.step] }
 
@@ -74,11 +74,11 @@ fn coins_in(outcomes: [Outcome], side: Side) -> Int {
   outcomes.count(outcome => outcome == :hat(side))
 }
 
-pub fn Game.new(seed: Seed) -> Game {
-  claim result.fall == Fall { crowd: crowd.gather(seed, 0) } and result.outcomes.is_empty()
-  claim result.seed == seed
+pub fn Game.new(seed: Seed, gait: Gait) -> Game {
+  claim result.fall == Fall { gait, crowd: crowd.gather(seed, 0, gait) }
+  claim result.seed == seed and result.outcomes.is_empty()
 
-  Game { seed, fall: Fall { crowd: crowd.gather(seed, 0) } }
+  Game { seed, fall: Fall { gait, crowd: crowd.gather(seed, 0, gait) } }
 }
 
 pub fn Game.score(self, side: Side) -> Int { coins_in(@outcomes, side) }
@@ -110,7 +110,7 @@ pub fn Game.tick(edit self, keys: Both<Bool>) {
 
   // Each new coin starts as the first did, which is the start that fairness.stet proves fair.
   claim if old @fall.coin.outcome() is not none and @fall.coin.outcome() is none {
-    @fall == Fall { crowd: crowd.gather(@seed, @outcomes.size) }
+    @fall == Fall { gait: @fall.gait, crowd: crowd.gather(@seed, @outcomes.size, @fall.gait) }
   }
 
   // Until then, the match leaves the keys and the fall alone.
@@ -118,7 +118,7 @@ pub fn Game.tick(edit self, keys: Both<Bool>) {
     @fall == (old @fall).after(keys)
   }
 
-  claim @seed == old @seed
+  claim @seed == old @seed and @fall.gait == old @fall.gait
 
   is_resting = @winner() is not none or @fall.coin.outcome() is not none
   @fall.tick(keys)
@@ -141,7 +141,7 @@ pub fn Game.end_tie(edit self, side: Side) { @fall.feet.end_tie(side) }
 fn Game.rest(edit self) {
   @rested += 1
   if @rested >= rest_ticks and @winner() is none {
-    @fall = Fall { crowd: crowd.gather(@seed, @outcomes.size) }
+    @fall = Fall { gait: @fall.gait, crowd: crowd.gather(@seed, @outcomes.size, @fall.gait) }
     @rested = 0
   }
 }

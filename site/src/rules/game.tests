@@ -7,16 +7,17 @@ fn playing_alone(game: Game, side: Side) -> Both<Bool> {
 }
 
 test "an untouched coin goes down the drain, and the next has a new crowd" (seed: Seed) {
-  var game = Game(seed)
+  var game = Game(seed, :standing)
   while game.outcomes.is_empty() { game.tick(neither) }
   expect game.outcomes == [:drain] and game.coin_number() == 1
   for _ in 0..rest_ticks { game.tick(neither) }
-  expect game.fall == Fall { crowd: crowd.gather(seed, 1) } and game.coin_number() == 2
+  expect game.fall == Fall { gait: :standing, crowd: crowd.gather(seed, 1, :standing) }
+    and game.coin_number() == 2
   expect game.score(:left) == 0 and game.score(:right) == 0
 }
 
 test "slow motion covers the last three steps and the drop to the hats" {
-  var game = Game(1), slow_steps = List<Int>()
+  var game = Game(1, :standing), slow_steps = List<Int>()
   while game.outcomes.is_empty() {
     step = game.fall.coin.step
     if game.fall.is_slow() and not slow_steps.has(step) { slow_steps.push(step) }
@@ -27,7 +28,7 @@ test "slow motion covers the last three steps and the drop to the hats" {
 }
 
 test "the arrow is right about a coin that's just passing under the middle of a shoe" {
-  var fall = Fall { crowd: crowd.gather(12, 0) }
+  var fall = Fall { gait: :standing, crowd: crowd.gather(12, 0, :standing) }
   for _ in 0..60 { fall.tick(Both { left: true, right: false }) }
 
   // There's a left shoe at 2100.
@@ -38,14 +39,14 @@ test "the arrow is right about a coin that's just passing under the middle of a 
 
 test "three coins win, and then no more fall" {
   side = each(Side.left, Side.right)
-  var game = Game(12)
+  var game = Game(12, :standing)
   for _ in 0..20_000 { game.tick(playing_alone(game, side)) }
   expect game.outcomes == [:hat(side), :hat(side), :hat(side)]
   expect game.winner() == side and game.is_over()
 }
 
 test "a key that's still held when the next coin comes is a fresh press" {
-  var game = Game(1)
+  var game = Game(1, :standing)
   while game.outcomes.is_empty() { game.tick(neither) }
   game.tick(Both { left: true, right: true })
   while game.coin_number() == 1 {

@@ -7,7 +7,7 @@ type Player = robot(Skill) | masher | leaner
 fn duel(left: Player, right: Skill) -> Both<Int> {
   var coins = Both { left: 0, right: 0 }
   for seed in 1..=60 {
-    var fall = Fall { crowd: crowd.gather(seed, 0) }, tick = 0
+    var fall = Fall { gait: :standing, crowd: crowd.gather(seed, 0, :standing) }, tick = 0
     var left_robot = Robot(:left, if left is :robot(skill) { skill } else { right }, seed)
     var right_robot = Robot(:right, right, seed)
     while fall.coin.outcome() is none {
