@@ -46,7 +46,7 @@ pub fn draw_coin(edit picture: Picture, coin: Coin, forward: Int, ticks: Int) {
 
 // While lifted feet could reach the coin, an arrow shows whose hat a stamp would send it toward.
 pub fn draw_aim(edit picture: Picture, fall: Fall) {
-  lifter = Side.all.first_where(side => fall.feet.of(side).is_up()) else return
+  lifter = fall.feet.lifted() else return
   toward = fall.aim(lifter) else return
   picture.stand(
     arrow,

@@ -25,7 +25,7 @@ pub fn draw_legs(edit picture: Picture, fall: Fall, ticks: Int) {
     }
   }
 
-  raised = Side.all.first_where(side => fall.feet.of(side).is_up())
+  raised = fall.feet.lifted()
   wobble = max(unsteadiness(fall.feet.left), unsteadiness(fall.feet.right))
   for step, row in fall.crowd {
     y = ground(step)

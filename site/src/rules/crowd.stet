@@ -26,11 +26,12 @@ fn Piece.half_width(self) -> Int {
   }
 }
 
+// A piece is right of the center line, so a commuter who's heading toward that goes left.
 fn Piece.things(self, x: Int) -> List<Thing> {
   match self {
     :commuter => [
-      Thing { kind: :shoe(:left), x: x - stride },
-      Thing { kind: :shoe(:right), x: x + stride },
+      Thing { kind: :shoe(:left), x: x - stride, heading: :left },
+      Thing { kind: :shoe(:right), x: x + stride, heading: :left },
     ]
     :luggage(kind) => [Thing { kind, x }]
   }

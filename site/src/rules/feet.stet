@@ -67,6 +67,12 @@ pub fn Feet.of(self, side: Side) -> Foot {
   if side == :left { @left } else { @right }
 }
 
+pub fn Feet.lifted(self) -> Side? {
+  claim every side: Side { (result == side) == (@of(side).stance == :lifted) }
+
+  if @left.is_up() { :left } else if @right.is_up() { :right } else { none }
+}
+
 pub fn Feet.is_pinned(self, side: Side) -> Bool { @of(side.rival()).is_up() }
 
 spec fn Feet.has_let_go(self, side: Side, keys: Both<Bool>) -> Bool {

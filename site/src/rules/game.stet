@@ -42,14 +42,22 @@ pub fn Fall.tick(edit self, keys: Both<Bool>) {
   claim if old @coin.outcome() is not none { @coin.outcome() == old @coin.outcome() }
   claim if old @coin.outcome() is none { turns_only_at_something(old self, self) }
 
-  // Nothing else moves the feet or the coin, so all that's claimed of them holds for a whole tick.
-  claim @crowd == old @crowd and @feet == (old @feet).next(keys)
+  // Nothing else moves the feet, the crowd or the coin, so all that's claimed of them holds for a
+  // whole tick.
+  claim @gait == old @gait and @feet == (old @feet).next(keys)
+  claim if @gait == :standing {
+    @crowd == old @crowd
+  } else {
+    every step, row in old @crowd { @crowd[step] == row.next(@feet.lifted()) }
+  }
+
   claim if old @coin.outcome() is none {
     @coin == (old @coin).next(@crowd[old @coin.step], @feet, (old @feet).stamp(keys))
   }
 
   stamp = @feet.stamp(keys)
   @feet = @feet.next(keys)
+  if @gait == :walking { @crowd = @crowd.map(row => row.next(@feet.lifted())) }
   if @coin.outcome() is none { @coin = @coin.next(@row(), @feet, stamp) } else { @coin.hit = none }
 }
 

@@ -1,6 +1,7 @@
 // What stands on one step.
 import ./side { Side }
 import ./stairs { coin_radius, pixel, wall }
+import ./walking
 
 // A stamp reaches a coin whose middle is this close to the shoe's.
 pub const stamp_reach = 27 * pixel
@@ -34,7 +35,9 @@ pub fn Kind.height(self) -> Int {
 }
 
 // Only a shoe can be on the center line, since only a shoe has a side to send the coin to.
-pub data Thing { kind: Kind, x: Int }
+// `heading` is the way that it goes in a walking crowd. A briefcase has none, and nor has a
+// commuter who's waiting for the first lift.
+pub data Thing { kind: Kind, x: Int, heading: Side? = none }
   where x.abs() <= wall and (kind is :shoe(_) or x.abs() >= kind.half_width() + line_gap)
 
 pub fn Thing.left_edge(self) -> Int { @x - @kind.half_width() }
@@ -42,7 +45,11 @@ pub fn Thing.left_edge(self) -> Int { @x - @kind.half_width() }
 pub fn Thing.right_edge(self) -> Int { @x + @kind.half_width() }
 
 pub fn Thing.mirrored(self) -> Thing {
-  Thing { kind: if @kind is :shoe(side) { :shoe(side.rival()) } else { @kind }, x: -@x }
+  Thing {
+    kind: if @kind is :shoe(side) { :shoe(side.rival()) } else { @kind },
+    x: -@x,
+    heading: @heading?.rival(),
+  }
 }
 
 // Whether a coin at `x` is in line with this thing, at whatever height.
@@ -65,6 +72,7 @@ fn are_a_pair(left: Thing, right: Thing) -> Bool {
   left.kind == :shoe(:left)
     and right.kind == :shoe(:right)
     and least_spread <= right.x - left.x <= most_spread
+    and left.heading == right.heading
 }
 
 // Whether each shoe is beside its commuter's other shoe, with the left one on the left.
@@ -89,6 +97,15 @@ pub fn Row.new(half: [Thing]) -> Row {
   things = half.reversed().map(thing => thing.mirrored()) + half
   if not (are_spaced(things) and are_paired(things)) { panic("a row was laid out wrongly") }
   Row { things }
+}
+
+// A walking row one tick later, where `lifted` is the side whose feet are up in that tick.
+pub fn Row.next(self, lifted: Side?) -> Row {
+  if lifted is some(side) { @swung(side) } else { self }
+}
+
+fn Row.swung(self, lifted: Side) -> Row {
+  Row { things: List.filled_by(@things.size, i => walking.swung(self, i, lifted)) }
 }
 
 // The thing that a coin at `x` is in line with. There's never a second, so the order of the list

@@ -23,11 +23,11 @@ spec fn stamps_near(thing: Thing, x: Int, height: Int, before: Fall, after: Fall
     and height <= lift_height
 }
 
-// Whether a coin in this place is at a wall, a drum, or something that stands on its own step.
+// Whether a coin in this place is at a wall, a drum, or something that's now on its own step.
 spec fn is_at_something(x: Int, height: Int, before: Fall, after: Fall) -> Bool {
   x.abs() + coin_radius == wall
     or (before.coin.step == concourse and height == 0 and x.abs() > hat_edge)
-    or any thing in before.crowd[before.coin.step].things {
+    or any thing in after.crowd[before.coin.step].things {
       touches(thing, x, height, after) or stamps_near(thing, x, height, before, after)
     }
 }
@@ -41,8 +41,7 @@ pub spec fn turns_only_at_something(before: Fall, after: Fall) -> Bool {
   height = max(was.height + was.rise, 0)
   new_height = now.height - (now.step - was.step) * step_height
 
-  after.crowd == before.crowd
-    and now.x == x
+  now.x == x
     and if is_at_something(x, height, before, after) {
       height <= new_height <= max(height, was.height)
     } else {

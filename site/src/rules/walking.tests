@@ -1,0 +1,103 @@
+import ./coin { Coin }
+import ./crowd { Gait }
+import ./game { Fall, Game }
+import ./row { Kind }
+import ./side { Both }
+
+const neither = Both { left: false, right: false }
+
+fn only(side: Side) -> Both<Bool> { Both { left: side == :left, right: side == :right } }
+
+// The first coin of crowd 12. There are 120 ticks to a second.
+fn first_coin(gait: Gait = :walking) -> Fall { Game(12, gait).fall }
+
+fn held(start: Fall, keys: Both<Bool>, ticks: Int) -> Fall {
+  var fall = start
+  for _ in 0..ticks { fall.tick(keys) }
+  fall
+}
+
+// Holds a side's key for this long, and then waits for its stamp to end.
+fn stepped(start: Fall, side: Side, ticks: Int = 84) -> Fall {
+  held(held(start, only(side), ticks), neither, 42)
+}
+
+fn places(fall: Fall, step: Int, kind: Kind) -> List<Int> {
+  fall.crowd[step].things.filter(thing => thing.kind == kind).map(thing => thing.x)
+}
+
+test "a lifted shoe swings until it's at a limit, and turns back 13 pixels from another" {
+  for (ticks, inner, outer) in [
+    (4, 2100, 12200), (32, 1400, 11500), (61, 2100, 10775), (76, 2100, 10400), (84, 2100, 10400),
+  ] {
+    fall = held(first_coin(), only(:left), ticks)
+    expect places(fall, 1, :shoe(:left)) == [-15800, -5700, inner, outer]
+    for step in 1..=9 {
+      expect places(fall, step, :shoe(:right)) == places(first_coin(), step, :shoe(:right))
+    }
+  }
+}
+
+test "a commuter who straddles the center line sets off toward the hat of whoever lifts first" {
+  side = each(Side.left, Side.right)
+  tied = held(held(first_coin(), Both { left: true, right: true }, 20), neither, 1)
+  fall = stepped(each(first_coin(), tied), side, ticks: 24)
+  expect places(fall, 2, :shoe(side))[1] == side.sign * 2300
+  expect places(stepped(fall, side.rival()), 2, :shoe(side.rival()))[1] == -side.sign * 1300
+}
+
+test "walking takes both players" {
+  (first, outer_shoes) =
+    each((Side.left, [-15800, -10400, 10400, 14000]), (Side.right, [-14000, -10400, 10400, 15800]))
+
+  things = stepped(stepped(first_coin(), first), first.rival()).crowd[1].things
+  expect [0, 1, 6, 7].map(i => things[i].x) == outer_shoes
+}
+
+test "in a teeter, a shoe drops where it is and stays there" {
+  fall = held(first_coin(), only(:left), each(150, 280))
+  expect fall.feet.left.stance == :helpless and places(fall, 1, :shoe(:left))[3] == 10400
+}
+
+test "the coin lands on a shoe that has walked into its path" {
+  var fall = stepped(first_coin(), :left, ticks: 30), ticks = 72
+  expect places(fall, 1, :shoe(:left))[2] == 1450
+  while fall.coin.speed == 0 and ticks < 1000 {
+    fall.tick(neither)
+    ticks += 1
+  }
+
+  expect 240 <= ticks <= 264
+  expect fall.coin.hit is some(:thing(shoe)) and shoe.x == 1450
+  expect (fall.coin.height, fall.coin.speed) == (1000, -42)
+}
+
+test "in a standing crowd, the same press leaves the coin's path clear" {
+  fall = stepped(first_coin(gait: :standing), :left, ticks: 30)
+  expect places(fall, 1, :shoe(:left))[2] == 2100
+  coin = held(fall, neither, 2000).coin
+  expect coin.x == 0 and coin.outcome() is some(:drain)
+}
+
+test "a shoe on the center line aims and knocks a coin that's under it toward its own hat" {
+  side = each(Side.left, Side.right)
+
+  // This commuter has the step alone, so there's room for a full stride.
+  var fall = first_coin()
+  fall.crowd[2] = Row([Thing { kind: :shoe(:right), x: 1800 }])
+  fall = held(stepped(fall, side.rival()), only(side), 84)
+  expect places(fall, 2, :shoe(side)) == [0]
+  fall.coin = Coin { step: 2 }
+  expect fall.aim(side) == side
+  expect fall.after(neither).coin.speed == side.sign * 78
+}
+
+test "a stamp reaches from where the shoe lands" {
+  // The shoe from 122 has swung to 104.
+  var fall = held(first_coin(), only(:left), 84)
+  for (x, speed) in [(7699, 0), (7700, -78), (11000, 78), (13100, 78), (13101, 0)] {
+    fall.coin = Coin { step: 1, x }
+    expect fall.after(neither).coin.speed == speed
+    expect (fall.aim(:left)?.sign else 0) == speed / 78
+  }
+}
