@@ -26,14 +26,15 @@ fn Piece.half_width(self) -> Int {
   }
 }
 
-// A piece is right of the center line, so a commuter who's heading toward that goes left.
+// A piece is right of the center line. A commuter heads toward that line, and a trolley away from
+// it.
 fn Piece.things(self, x: Int) -> List<Thing> {
   match self {
     :commuter => [
       Thing { kind: :shoe(:left), x: x - stride, heading: :left },
       Thing { kind: :shoe(:right), x: x + stride, heading: :left },
     ]
-    :luggage(kind) => [Thing { kind, x }]
+    :luggage(kind) => [Thing { kind, x, heading: if kind == :trolley { :right } else { none } }]
   }
 }
 

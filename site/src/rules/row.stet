@@ -86,26 +86,43 @@ fn are_paired(things: [Thing]) -> Bool {
   }
 }
 
+// Whether two trolleys are side by side only across the center line, where they can't meet.
+fn are_trolleys_apart(things: [Thing]) -> Bool {
+  every i in 1..things.size {
+    things[i - 1].kind != :trolley
+      or things[i].kind != :trolley
+      or things[i - 1].x < 0 < things[i].x
+  }
+}
+
 pub type Row { pub readonly things: List<Thing> }
   // The coin is never squeezed, and nobody's legs cross.
-  claim are_spaced(@things)
+  claim are_spaced(@things) and are_trolleys_apart(@things)
   claim are_paired(@things)
 
 // A row that's its own mirror image, given what's right of the center line, from the middle
 // outward.
 pub fn Row.new(half: [Thing]) -> Row {
   things = half.reversed().map(thing => thing.mirrored()) + half
-  if not (are_spaced(things) and are_paired(things)) { panic("a row was laid out wrongly") }
+  if not (are_spaced(things) and are_trolleys_apart(things) and are_paired(things)) {
+    panic("a row was laid out wrongly")
+  }
+
   Row { things }
 }
 
 // A walking row one tick later, where `lifted` is the side whose feet are up in that tick.
 pub fn Row.next(self, lifted: Side?) -> Row {
-  if lifted is some(side) { @swung(side) } else { self }
+  // The shoes go first, so a shoe has any room that a trolley wants too.
+  if lifted is some(side) { @swung(side).rolled() } else { @rolled() }
 }
 
 fn Row.swung(self, lifted: Side) -> Row {
   Row { things: List.filled_by(@things.size, i => walking.swung(self, i, lifted)) }
+}
+
+fn Row.rolled(self) -> Row {
+  Row { things: List.filled_by(@things.size, i => walking.rolled(self, i)) }
 }
 
 // The thing that a coin at `x` is in line with. There's never a second, so the order of the list

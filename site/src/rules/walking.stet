@@ -1,11 +1,12 @@
 // How each thing in a walking crowd moves in a tick. Each goes by where its neighbors were before
 // they moved, so neither end of a step is first.
-import ./row { Row, Thing, least_gap, least_spread, most_spread }
+import ./row { Row, Thing, least_gap, least_spread, line_gap, most_spread }
 import ./side { Side }
 import ./stairs { wall }
 
-// In hundredths of a pixel for each tick, this is 30 pixels a second.
+// In hundredths of a pixel for each tick, these are 30 and 18 pixels a second.
 const shoe_speed = 25
+const trolley_speed = 15
 
 // The gap on one side of a row's thing, as far as the next thing or the wall.
 fn gap_beside(row: Row, i: Int, side: Side) -> Int {
@@ -33,5 +34,19 @@ pub fn swung(row: Row, i: Int, lifted: Side) -> Thing {
     Thing { ..thing, heading: heading.rival() }
   } else {
     Thing { ..thing, heading, x: if side == lifted { x } else { thing.x } }
+  }
+}
+
+// A row's thing after the trolleys have rolled.
+pub fn rolled(row: Row, i: Int) -> Thing {
+  thing = row.things[i]
+  if thing.kind != :trolley { return thing }
+  heading = thing.heading else return thing
+  x = thing.x + heading.sign * trolley_speed
+  if gap_beside(row, i, heading) - trolley_speed < least_gap
+      or x.abs() - thing.kind.half_width() < line_gap {
+    Thing { ..thing, heading: heading.rival() }
+  } else {
+    Thing { ..thing, x }
   }
 }

@@ -101,3 +101,53 @@ test "a stamp reaches from where the shoe lands" {
     expect (fall.aim(:left)?.sign else 0) == speed / 78
   }
 }
+
+test "with nothing pressed, or in a tie, only the trolleys move and the coin drains on time" {
+  keys = each(neither, Both { left: true, right: true })
+  var fall = first_coin(), standing = first_coin(gait: :standing), turns = List<(Int, Int)>()
+  start = first_coin().crowd
+  for tick in 1..=2000 {
+    heading = fall.crowd[2].things[7].heading
+    fall.tick(keys)
+    standing.tick(keys)
+    expect fall.coin == standing.coin
+    trolley = fall.crowd[2].things[7]
+    expect places(fall, 2, :trolley) == [-trolley.x, trolley.x]
+    if trolley.heading != heading { turns.push((tick, trolley.x)) }
+    for step, row in fall.crowd {
+      for i, thing in row.things {
+        expect thing.kind == :trolley or thing == start[step].things[i]
+      }
+    }
+  }
+
+  expect turns[..2] == [(81, 16700), (308, 13310)]
+  expect fall.coin.outcome() is some(:drain)
+}
+
+test "a trolley turns back when its edge is 7 pixels from the center line" {
+  var row = Row([Thing { kind: :trolley, x: 1530, heading: :left }])
+  for x in [1515, 1500, 1500, 1515] {
+    row = row.next(none)
+    expect row.things.map(thing => thing.x) == [-x, x]
+  }
+}
+
+test "a shoe has room that a trolley wants too, but never pushes one" {
+  // A trolley at 11000 would be 13 pixels from the right shoe.
+  (x, shoe, trolley) = each(
+    (11040, (7825, Side.right), (11025, Side.left)),
+    (11025, (7825, Side.right), (11025, Side.right)),
+    (11024, (7800, Side.left), (11009, Side.left)),
+    (11014, (7800, Side.left), (11014, Side.right)),
+  )
+
+  row = Row([
+    Thing { kind: :shoe(:left), x: 4200, heading: :right },
+    Thing { kind: :shoe(:right), x: 7800, heading: :right },
+    Thing { kind: :trolley, x, heading: :left },
+  ]).next(Side.right)
+
+  expect row.things[4].x == shoe.0 and row.things[4].heading == shoe.1
+  expect row.things[5].x == trolley.0 and row.things[5].heading == trolley.1
+}
