@@ -30,6 +30,17 @@ test "a second is 48 ticks in slow motion" {
   expect play.ticks - start == 48
 }
 
+test "slow motion slows a walking crowd" {
+  (step, distance) = each((0, 1400), (7, 500))
+  var play = Play(12, :walking, Both { left: none, right: none }), controls = Controls()
+  while play.game.fall.coin.step < step { play.tick(neither) }
+  hold(edit controls, :left, true)
+  for _ in 0..10 { _ = play.advance(50.1, edit controls) }
+
+  // In half a second, this left shoe swings for all but the four ticks that it takes to lift.
+  expect play.game.fall.crowd[1].things[6].x == 12200 - distance
+}
+
 test "a frame that stalls doesn't skip the action" {
   var play = two_people(), controls = Controls()
   _ = play.advance(60_000.0, edit controls)
@@ -38,7 +49,7 @@ test "a frame that stalls doesn't skip the action" {
 }
 
 test "the camera keeps a falling coin in view" {
-  var play = Play(each(1..=10), :standing, Both { left: :tap_dancer, right: :commuter })
+  var play = Play(each(1..=10), each(Gait.all), Both { left: :tap_dancer, right: :commuter })
   while not play.game.is_over() {
     play.tick(neither)
     coin = play.game.fall.coin
@@ -148,8 +159,10 @@ test "letting go stamps, however soon it comes and however soon the key is press
 
 // The proofs count in ticks, so this covers the frames and the slow motion that hand the ticks out.
 test "frame by frame, two people who trade keys see the same match in the mirror" (seed: Seed) {
-  var one = Play(seed, :standing, Both { left: none, right: none }), controls = Controls()
-  var other = Play(seed, :standing, Both { left: none, right: none }), traded = Controls()
+  set_time_limit(120s)
+  gait = each(Gait.all)
+  var one = Play(seed, gait, Both { left: none, right: none }), controls = Controls()
+  var other = Play(seed, gait, Both { left: none, right: none }), traded = Controls()
   for frame, keys in random_keys(seed, 2500) {
     if one.game.is_over() { break }
     for side in Side.all {
@@ -163,6 +176,10 @@ test "frame by frame, two people who trade keys see the same match in the mirror
     (fall, mirror) = (one.game.fall, other.game.fall)
     expect one.ticks == other.ticks and one.scroll() == other.scroll()
     expect fall.feet == mirror.feet.swapped() and fall.coin.x == -mirror.coin.x
+    for step, row in fall.crowd {
+      expect row.things.reversed() == mirror.crowd[step].things.map(thing => thing.mirrored())
+    }
+
     expect fall.aim(:left) == mirror.aim(:right)?.rival()
     expect one.game.score(:left) == other.game.score(:right)
   }

@@ -7,12 +7,12 @@ fn playing_alone(game: Game, side: Side) -> Both<Bool> {
 }
 
 test "an untouched coin goes down the drain, and the next has a new crowd" (seed: Seed) {
-  var game = Game(seed, :standing)
+  gait = each(Gait.all)
+  var game = Game(seed, gait)
   while game.outcomes.is_empty() { game.tick(neither) }
   expect game.outcomes == [:drain] and game.coin_number() == 1
   for _ in 0..rest_ticks { game.tick(neither) }
-  expect game.fall == Fall { gait: :standing, crowd: crowd.gather(seed, 1, :standing) }
-    and game.coin_number() == 2
+  expect game.fall == Fall { gait, crowd: crowd.gather(seed, 1, gait) } and game.coin_number() == 2
   expect game.score(:left) == 0 and game.score(:right) == 0
 }
 

@@ -1,13 +1,13 @@
-import ./crowd
+import ./crowd { Gait }
 import ./side { Both }
 
 type Player = robot(Skill) | masher | leaner
 
-// Plays 60 coins, and counts those that end in each hat.
-fn duel(left: Player, right: Skill) -> Both<Int> {
+// Plays 120 coins, and counts those that end in each hat.
+fn duel(gait: Gait, left: Player, right: Skill) -> Both<Int> {
   var coins = Both { left: 0, right: 0 }
-  for seed in 1..=60 {
-    var fall = Fall { gait: :standing, crowd: crowd.gather(seed, 0, :standing) }, tick = 0
+  for seed in 1..=120 {
+    var fall = Fall { gait, crowd: crowd.gather(seed, 0, gait) }, tick = 0
     var left_robot = Robot(:left, if left is :robot(skill) { skill } else { right }, seed)
     var right_robot = Robot(:right, right, seed)
     while fall.coin.outcome() is none {
@@ -29,12 +29,14 @@ fn duel(left: Player, right: Skill) -> Both<Int> {
 }
 
 test "each robot beats the one below it" {
+  set_time_limit(120s)
   (weaker, stronger) = each((Skill.tourist, Skill.commuter), (Skill.commuter, Skill.tap_dancer))
-  coins = duel(:robot(weaker), stronger)
-  expect coins.right > coins.left + 10
+  coins = duel(each(Gait.all), :robot(weaker), stronger)
+  expect coins.right > coins.left + 20
 }
 
 test "timing beats hammering the key, and beats leaning on it" {
-  coins = duel(each(Player.masher, Player.leaner), :commuter)
+  set_time_limit(120s)
+  coins = duel(each(Gait.all), each(Player.masher, Player.leaner), :commuter)
   expect coins.right > 5 * coins.left
 }

@@ -1,5 +1,6 @@
+import ../hands { random_keys }
 import ./coin { Coin }
-import ./crowd { Gait }
+import ./crowd { Gait, Seed }
 import ./game { Fall, Game }
 import ./row { Kind }
 import ./side { Both }
@@ -150,4 +151,94 @@ test "a shoe has room that a trolley wants too, but never pushes one" {
 
   expect row.things[4].x == shoe.0 and row.things[4].heading == shoe.1
   expect row.things[5].x == trolley.0 and row.things[5].heading == trolley.1
+}
+
+test "however two people play, shoes on the ground stay put, and nothing crowds or crosses" (
+  seed: Seed,
+) {
+  set_time_limit(120s)
+  var fall = Game(seed, :walking).fall
+  for keys in random_keys(seed, 1500) {
+    before = copy fall.crowd
+    fall.tick(keys)
+    for step, row in fall.crowd {
+      var edge = -18800
+      for i, thing in row.things {
+        expect thing.x - thing.kind.half_width() - edge >= 1300
+        edge = thing.x + thing.kind.half_width()
+        :shoe(side) = thing.kind else continue
+        expect fall.feet.of(side).stance == :lifted or thing.x == before[step].things[i].x
+        expect side == :left or 3600 <= thing.x - row.things[i - 1].x <= 5400
+      }
+
+      expect 18800 - edge >= 1300
+    }
+  }
+}
+
+// A plain model of the README's words. A walker is a whole commuter, with a left and a right place,
+// or a suitcase, with one. It knows nothing of neighbors, and moves one walker at a time.
+data Walker { places: List<Int>, half_width: Int, direction: Int }
+
+fn walkers_at_start(row: Row) -> List<Walker> {
+  row.things.filter_map(thing => match thing.kind {
+    :shoe(:left) => some(Walker {
+      places: [thing.x, thing.x + 3600],
+      half_width: 1100,
+      direction: -(thing.x + 1800).clamp(-1, 1),
+    })
+    :shoe(:right) => none
+    :briefcase => some(Walker { places: [thing.x], half_width: 1000, direction: 0 })
+    :trolley => some(Walker { places: [thing.x], half_width: 800, direction: thing.x.clamp(-1, 1) })
+  })
+}
+
+fn has_room(walkers: [Walker], who: Int, x: Int) -> Bool {
+  reach = walkers[who].half_width + 1300
+  for i, other in walkers {
+    if i != who and other.places.any(at => (at - x).abs() < reach + other.half_width) {
+      return false
+    }
+  }
+
+  x.abs() + reach <= 18800
+}
+
+fn tick_model(edit walkers: List<Walker>, lifted: Side?) {
+  for i in 0..walkers.size {
+    side = lifted else break
+    if walkers[i].places.size == 1 { continue }
+    if walkers[i].direction == 0 { walkers[i].direction = side.sign }
+    var shoes = copy walkers[i].places
+    shoes[Int(side)] += walkers[i].direction * 3000 / 120
+    if not (3600 <= shoes[1] - shoes[0] <= 5400) { continue }
+    if has_room(walkers, i, shoes[Int(side)]) {
+      walkers[i].places = shoes
+    } else {
+      walkers[i].direction *= -1
+    }
+  }
+
+  for i in 0..walkers.size {
+    if walkers[i].places.size == 2 { continue }
+    x = walkers[i].places[0] + walkers[i].direction * 1800 / 120
+    if has_room(walkers, i, x) and x.abs() >= 1500 {
+      walkers[i].places = [x]
+    } else {
+      walkers[i].direction *= -1
+    }
+  }
+}
+
+test "a crowd walks as the plain model does" (seed: Seed) {
+  set_time_limit(120s)
+  var fall = Game(seed, :walking).fall
+  var model = fall.crowd.map(walkers_at_start)
+  for keys in random_keys(seed, 1500) {
+    fall.tick(keys)
+    for step, row in fall.crowd {
+      tick_model(edit model[step], Side.all.first_where(side => fall.feet.of(side).is_up()))
+      expect row.things.map(thing => thing.x) == model[step].flat_map(walker => walker.places)
+    }
+  }
 }
