@@ -1,6 +1,7 @@
 // Draws a commuter from the coat down to the socks. The step above hides the rest.
 import ../rules/coin { lift_height }
-import ../rules/side { Side }
+import ../rules/crowd { stride }
+import ../rules/side { Both, Side }
 import ../rules/stairs { pixel }
 import ./color { Color }
 import ./picture { Picture }
@@ -27,16 +28,21 @@ const hip = 40
 const shoe_top = 10
 
 const sock_height = 5
-const ankle_spread = 13
+
+// An ankle is this far from the middle of its shoe, toward the heel.
+const ankle_inset = 5
 
 // How far out each slice of a raised leg starts and ends, from the thigh round the knee to the
-// ankle.
+// ankle, when the shoes are at their closest.
 const bent_leg = [
   (8, 24), (8, 29), (8, 32), (8, 33), (8, 33), (16, 31), (13, 28), (10, 25), (8, 21),
 ]
 
-// `raised` says which foot is in the air, if either, and `sway` how many pixels the hips lean.
-pub data Pose { x: Int, ground: Int, raised: Side?, sway: Int }
+// `x` is midway between the middles of the `shoes`. `raised` says which foot is in the air, if
+// either, and `sway` how many pixels the hips lean.
+pub data Pose { x: Int, shoes: Both<Int>, ground: Int, raised: Side?, sway: Int }
+
+fn Pose.ankle_x(self, side: Side) -> Int { @shoes.of(side) - side.sign * ankle_inset }
 
 pub fn draw_commuter(edit picture: Picture, outfit: Outfit, pose: Pose) {
   for side in Side.all {
@@ -54,7 +60,7 @@ pub fn draw_commuter(edit picture: Picture, outfit: Outfit, pose: Pose) {
 fn draw_straight_leg(edit picture: Picture, outfit: Outfit, pose: Pose, side: Side) {
   length = hip - shoe_top - sock_height
   hip_x = pose.x + pose.sway + side.sign * 8
-  ankle_x = pose.x + side.sign * ankle_spread
+  ankle_x = pose.ankle_x(side)
   draw_sock(edit picture, side, ankle_x, pose.ground)
   for down in 0..length by 2 {
     x = hip_x + (ankle_x - hip_x) * (down + 2) / length
@@ -64,14 +70,14 @@ fn draw_straight_leg(edit picture: Picture, outfit: Outfit, pose: Pose, side: Si
 }
 
 fn draw_bent_leg(edit picture: Picture, outfit: Outfit, pose: Pose, side: Side) {
-  draw_sock(
-    edit picture,
-    side,
-    pose.x + side.sign * ankle_spread,
-    pose.ground - lift_height / pixel,
-  )
+  draw_sock(edit picture, side, pose.ankle_x(side), pose.ground - lift_height / pixel)
+
+  // The thigh goes with the hips, and the ankle with the shoe.
+  stretch = pose.shoes.of(side) - pose.x - side.sign * stride / pixel
   for number, (inner, outer) in bent_leg {
-    x = pose.x + pose.sway * (bent_leg.size - number) / bent_leg.size
+    x = pose.x
+      + pose.sway * (bent_leg.size - number) / bent_leg.size
+      + stretch * number / (bent_leg.size - 1)
     left = if side == :left { x - outer } else { x + inner }
     draw_slice(
       edit picture,

@@ -1,7 +1,7 @@
 import ../controls { Controls }
 import ../hands { random_keys }
 import ../rules/coin { Coin, Hit }
-import ../rules/crowd { Seed }
+import ../rules/crowd { Gait, Seed }
 import ../rules/feet { Stance }
 import ../rules/row { Thing }
 import ../rules/side { Both, Side }
@@ -12,8 +12,8 @@ import ./wardrobe
 
 const neither = Both { left: false, right: false }
 
-fn after_holding(side: Side, ticks: Int) -> Play {
-  var play = Play(1, :standing, Both { left: none, right: none })
+fn after_holding(side: Side, ticks: Int, gait: Gait = :standing) -> Play {
+  var play = Play(1, gait, Both { left: none, right: none })
   for _ in 0..ticks {
     play.tick(Both { left: side == :left, right: side == :right })
   }
@@ -93,7 +93,7 @@ test "in every stance, each commuter is drawn standing on at least one foot" {
   set_time_limit(120s)
   (first_step, phase) = each((1, Phase.playing), (7, Phase.playing), (3, Phase.title))
   is_traded = each(false, true)
-  var play = after_holding(:left, 0), seen = Set<(Stance, Stance)>()
+  var play = after_holding(:left, 0, gait: each(Gait.all)), seen = Set<(Stance, Stance)>()
   while play.game.fall.coin.step < first_step { play.tick(neither) }
   for (ticks, left, right) in routine {
     for _ in 0..ticks {
@@ -132,7 +132,8 @@ test "in every stance, each commuter is drawn standing on at least one foot" {
 test "everything on the coin's step is in full view by the time that the coin could hit it" (
   seed: Seed,
 ) {
-  var play = Play(seed, :standing, Both { left: none, right: none })
+  set_time_limit(120s)
+  var play = Play(seed, each(Gait.all), Both { left: none, right: none })
   for step in 1..=9 {
     while play.game.fall.coin.step < step or play.game.fall.coin.height > 2200 {
       play.tick(neither)
@@ -166,7 +167,7 @@ fn evidence(coin: Coin, forward: Int, step: Int) -> (Int, Int, Color)? {
 }
 
 test "whenever the coin is steered, the frame shows what it hit" {
-  var play = Play(each(1..=3), :standing, Both { left: :tourist, right: :commuter }), turns = 0
+  var play = Play(each(1..=3), each(Gait.all), Both { left: :tourist, right: :commuter }), turns = 0
   while play.game.outcomes.size < 3 {
     before = copy play.game.fall.coin
     play.tick(neither)
@@ -234,9 +235,10 @@ fn seen_to_hit(play: Play, step: Int) -> Text {
 
 test "however two people play, the coin is seen to meet the whole of what steers it" {
   set_time_limit(120s)
+  gait = each(Gait.all)
   var seen = Set<Text>()
   for seed in 1..=12 {
-    var play = Play(seed, :standing, Both { left: none, right: none })
+    var play = Play(seed, gait, Both { left: none, right: none })
     for keys in random_keys(seed, 10_000) {
       before = copy play.game.fall.coin
       play.tick(keys)
@@ -257,28 +259,29 @@ fn line_under_coin(play: Play) -> Int {
 
 fn front_edge(step: Int) -> Int { 108 + 58 * step }
 
-fn untouched_for(ms: Int) -> Play {
-  var play = Play(12, :standing, Both { left: none, right: none }), controls = Controls()
+fn untouched_for(ms: Int, gait: Gait) -> Play {
+  var play = Play(12, gait, Both { left: none, right: none }), controls = Controls()
   for _ in 0..ms by 10 { _ = play.advance(10.0, edit controls) }
   play
 }
 
 test "an untouched coin rolls to the first step's edge before it hops, and drains on time" {
-  expect line_under_coin(untouched_for(2600)) < line_under_coin(untouched_for(3100))
-  at_edge = untouched_for(3160)
-  expect at_edge.game.fall.coin.step == 1 and untouched_for(3170).game.fall.coin.step == 2
+  gait = each(Gait.all)
+  expect line_under_coin(untouched_for(2600, gait)) < line_under_coin(untouched_for(3100, gait))
+  at_edge = untouched_for(3160, gait)
+  expect at_edge.game.fall.coin.step == 1 and untouched_for(3170, gait).game.fall.coin.step == 2
   expect line_under_coin(at_edge) == front_edge(1)
   expect color_at(draw(at_edge, :playing), 200, front_edge(1) - at_edge.scroll()) == Color.cream
-  expect untouched_for(24_400).game.outcomes.is_empty()
-  expect untouched_for(24_600).game.outcomes == [:drain]
+  expect untouched_for(24_400, gait).game.outcomes.is_empty()
+  expect untouched_for(24_600, gait).game.outcomes == [:drain]
 }
 
 // How far down the staircase the rules have the coin, in hundredths of a pixel.
 fn drop_of(coin: Coin) -> Int { 5800 * coin.step - coin.height }
 
 // Checks the drawn coin in each tick, and says which steps it hopped off or was knocked off.
-fn watch_coin(seed: Seed, presses: [Both<Bool>]) -> List<Text> {
-  var play = Play(seed, :standing, Both { left: none, right: none }), seen = List<Text>()
+fn watch_coin(seed: Seed, gait: Gait, presses: [Both<Bool>]) -> List<Text> {
+  var play = Play(seed, gait, Both { left: none, right: none }), seen = List<Text>()
   var line = line_under_coin(play), ticks_on_line = 0
   for keys in presses {
     (before, last_line) = (copy play.game.fall.coin, line)
@@ -320,8 +323,9 @@ fn watch_coin(seed: Seed, presses: [Both<Bool>]) -> List<Text> {
 
 test "on every step, the coin is seen to roll forward, hops only at the edge, and never jerks" {
   set_time_limit(120s)
-  var seen = watch_coin(1, List.filled(2500, neither))
-  for seed in 2..=9 { seen.append(watch_coin(seed, random_keys(seed, 5000))) }
+  gait = each(Gait.all)
+  var seen = watch_coin(1, gait, List.filled(2500, neither))
+  for seed in 2..=9 { seen.append(watch_coin(seed, gait, random_keys(seed, 5000))) }
   for step in 0..=9 { expect seen.has("hop {step}") }
   for step in 1..=9 { expect seen.has("knock {step}") }
 }
@@ -363,9 +367,10 @@ test "an arrow shows where a stamp would send the coin, only while feet are up a
 }
 
 test "an arrow points where the stamp then sends the coin, in that hat's color, even the rival's" {
+  gait = each(Gait.all)
   var seen = Set<(Side, Side)>()
   for seed in 1..=4 {
-    var play = Play(seed, :standing, Both { left: none, right: none })
+    var play = Play(seed, gait, Both { left: none, right: none })
     for keys in random_keys(seed, 4000) {
       play.tick(keys)
       fall = play.game.fall

@@ -5,8 +5,8 @@ import ../rules/coin { lift_height }
 import ../rules/crowd { stride }
 import ../rules/feet { Feet, Foot, helpless_ticks, longest_lift }
 import ../rules/game { Fall }
-import ../rules/row { Thing }
-import ../rules/side { Side }
+import ../rules/row { Row, Thing }
+import ../rules/side { Both, Side }
 import ../rules/stairs { pixel }
 import ./color
 import ./layout { ground, screen_x, step_pixels }
@@ -30,18 +30,33 @@ pub fn draw_legs(edit picture: Picture, fall: Fall, ticks: Int) {
   for step, row in fall.crowd {
     y = ground(step)
     if not picture.shows(y - step_pixels, y + 4) { continue }
-    left_shoes = row.things
-      .filter(thing => thing.kind == :shoe(:left))
-      .sorted_by(shoe => (shoe.x < 0, shoe.x.abs()))
+    pairs = pairs_of_shoes(row)
 
-    // The row's layout picks its outfits, so they're the same in every frame, and no two are alike.
-    var rng = random.stream(row.things.sum(thing => thing.x.abs()), step)
-    for i, outfit in rng.sample(Outfit.all, left_shoes.size) {
-      x = screen_x(left_shoes[i].x + stride)
-      pose = Pose { x, ground: y, raised, sway: sway(wobble, ticks, taste(x, y)) }
-      legs.draw_commuter(edit picture, outfit, pose)
+    // The row's first layout picks its outfits, so they're the same in every frame, and no two are
+    // alike.
+    var rng = random.stream(row.things.sum(thing => thing.start.abs()), step)
+    for i, outfit in rng.sample(Outfit.all, pairs.size) {
+      pair = pairs[i]
+      legs.draw_commuter(edit picture, outfit, Pose {
+        x: screen_x((pair.left.x + pair.right.x) / 2),
+        shoes: Both { left: screen_x(pair.left.x), right: screen_x(pair.right.x) },
+        ground: y,
+        raised,
+        sway: sway(wobble, ticks, taste(pair.left, :left, y)),
+      })
     }
   }
+}
+
+// Each commuter's shoes, in the order that outfits are dealt: outward to the right, and then to the
+// left.
+fn pairs_of_shoes(row: Row) -> List<Both<Thing>> {
+  var pairs = List<Both<Thing>>()
+  for i, thing in row.things {
+    if thing.kind == :shoe(:left) { pairs.push(Both { left: thing, right: row.things[i + 1] }) }
+  }
+
+  pairs.sorted_by(pair => (pair.left.start < 0, pair.left.start.abs()))
 }
 
 pub fn draw_shoes_and_cases(edit picture: Picture, fall: Fall) {
@@ -59,9 +74,10 @@ pub fn draw_shoes_and_cases(edit picture: Picture, fall: Fall) {
   }
 }
 
-// A number for the commuter at this place, which picks their shoes. The crowd's places are
+// A number for this shoe's commuter, which picks their shoes. The crowd's first places are
 // mirrored, and this stops it from looking so.
-fn taste(x: Int, y: Int) -> Int {
+fn taste(shoe: Thing, side: Side, y: Int) -> Int {
+  x = screen_x(shoe.start - side.sign * stride)
   mixed = (x * 7919 + y * 104729) % 65521
   mixed * mixed % 65521
 }
@@ -96,11 +112,13 @@ fn draw_thing(edit picture: Picture, thing: Thing, y: Int, feet: Feet) {
   match thing.kind {
     :briefcase => picture.stand(wardrobe.briefcase, x, y, tint: :tan)
     :trolley => picture.stand(wardrobe.trolley, x, y, tint: :cream)
-    :shoe(side) => draw_shoe(edit picture, side, x, y, feet)
+    :shoe(side) => draw_shoe(edit picture, thing, side, y, feet)
   }
 }
 
-fn draw_shoe(edit picture: Picture, side: Side, x: Int, y: Int, feet: Feet) {
+fn draw_shoe(edit picture: Picture, shoe: Thing, side: Side, y: Int, feet: Feet) {
+  x = screen_x(shoe.x)
+
   // A pinned shoe lights up, as a bumper does in pinball.
   if feet.is_pinned(side) {
     picture.fill(x - 12, y - 10, 24, 11, :cream)
@@ -108,7 +126,7 @@ fn draw_shoe(edit picture: Picture, side: Side, x: Int, y: Int, feet: Feet) {
   }
 
   if feet.of(side).stance == :stamping { draw_dust(edit picture, x, y, feet.of(side).age) }
-  style = taste(x - side.sign * stride / pixel, y) / Outfit.all.size % wardrobe.shoes.size
+  style = taste(shoe, side, y) / Outfit.all.size % wardrobe.shoes.size
   picture.stand(
     wardrobe.shoes[style],
     x,

@@ -1,9 +1,9 @@
 import ./side { Both }
 
 // One commuter stands at 60 pixels, so the toes are at 31 and 89, and the heels at 53 and 67.
-const left_shoe = Thing { kind: :shoe(:left), x: 4200 }
-const right_shoe = Thing { kind: :shoe(:right), x: 7800 }
-const trolley = Thing { kind: :trolley, x: 14000 }
+const left_shoe = Thing(:shoe(:left), 4200)
+const right_shoe = Thing(:shoe(:right), 7800)
+const trolley = Thing(:trolley, 14000)
 
 fn a_row() -> Row { Row([left_shoe, right_shoe, trolley]) }
 
@@ -67,7 +67,7 @@ test "a stamp knocks it off the step and away from the shoe, even toward the wro
 test "from dead center it goes toward the drain, or toward a shoe's own hat on the center line" {
   side = each(Side.left, Side.right)
   for (x, speed) in [(-25, 42), (25, -42), (0, side.sign * 42)] {
-    shoe = Thing { kind: :shoe(side), x }
+    shoe = Thing(:shoe(side), x)
     expect Coin { x, height: 900 }.bounced_off(shoe, Feet(), 1000)?.speed == speed
   }
 }

@@ -31,10 +31,10 @@ fn Piece.half_width(self) -> Int {
 fn Piece.things(self, x: Int) -> List<Thing> {
   match self {
     :commuter => [
-      Thing { kind: :shoe(:left), x: x - stride, heading: :left },
-      Thing { kind: :shoe(:right), x: x + stride, heading: :left },
+      Thing(:shoe(:left), x - stride, heading: :left),
+      Thing(:shoe(:right), x + stride, heading: :left),
     ]
-    :luggage(kind) => [Thing { kind, x, heading: if kind == :trolley { :right } else { none } }]
+    :luggage(kind) => [Thing(kind, x, heading: if kind == :trolley { :right } else { none })]
   }
 }
 
@@ -75,7 +75,7 @@ fn right_half(step: Step, edit rng: Rng) -> List<Thing> {
 
   // On every other step, somebody straddles the middle.
   if step % 2 == 0 {
-    return [Thing { kind: :shoe(:right), x: stride }] + fill(half_width + least_gap, edit rng)
+    return [Thing(:shoe(:right), stride)] + fill(half_width + least_gap, edit rng)
   }
 
   fill(line_gap, edit rng)

@@ -44,7 +44,7 @@ test "each step has at least three commuters, with two shoes each" (seed: Seed, 
     left_shoes = row.things.filter(thing => thing.kind == :shoe(:left))
     expect left_shoes.size >= 3
     for shoe in left_shoes {
-      expect row.things.has(Thing { ..shoe, kind: :shoe(:right), x: shoe.x + 2 * stride })
+      expect row.things.has(Thing(:shoe(:right), shoe.x + 2 * stride, heading: shoe.heading))
     }
   }
 }

@@ -36,9 +36,16 @@ pub fn Kind.height(self) -> Int {
 
 // Only a shoe can be on the center line, since only a shoe has a side to send the coin to.
 // `heading` is the way that it goes in a walking crowd. A briefcase has none, and nor has a
-// commuter who's waiting for the first lift.
-pub data Thing { kind: Kind, x: Int, heading: Side? = none }
-  where x.abs() <= wall and (kind is :shoe(_) or x.abs() >= kind.half_width() + line_gap)
+// commuter who's waiting for the first lift. `start` is where it was gathered, which picks how it
+// looks.
+pub data Thing { kind: Kind, x: Int, heading: Side?, start: Int }
+  where x.abs() <= wall
+    and start.abs() <= wall
+    and (kind is :shoe(_) or x.abs() >= kind.half_width() + line_gap)
+
+pub fn Thing.new(kind: Kind, x: Int, heading: Side? = none) -> Thing {
+  Thing { kind, x, heading, start: x }
+}
 
 pub fn Thing.left_edge(self) -> Int { @x - @kind.half_width() }
 
@@ -49,6 +56,7 @@ pub fn Thing.mirrored(self) -> Thing {
     kind: if @kind is :shoe(side) { :shoe(side.rival()) } else { @kind },
     x: -@x,
     heading: @heading?.rival(),
+    start: -@start,
   }
 }
 

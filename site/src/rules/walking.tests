@@ -85,7 +85,7 @@ test "a shoe on the center line aims and knocks a coin that's under it toward it
 
   // This commuter has the step alone, so there's room for a full stride.
   var fall = first_coin()
-  fall.crowd[2] = Row([Thing { kind: :shoe(:right), x: 1800 }])
+  fall.crowd[2] = Row([Thing(:shoe(:right), 1800)])
   fall = held(stepped(fall, side.rival()), only(side), 84)
   expect places(fall, 2, :shoe(side)) == [0]
   fall.coin = Coin { step: 2 }
@@ -127,7 +127,7 @@ test "with nothing pressed, or in a tie, only the trolleys move and the coin dra
 }
 
 test "a trolley turns back when its edge is 7 pixels from the center line" {
-  var row = Row([Thing { kind: :trolley, x: 1530, heading: :left }])
+  var row = Row([Thing(:trolley, 1530, heading: :left)])
   for x in [1515, 1500, 1500, 1515] {
     row = row.next(none)
     expect row.things.map(thing => thing.x) == [-x, x]
@@ -144,9 +144,9 @@ test "a shoe has room that a trolley wants too, but never pushes one" {
   )
 
   row = Row([
-    Thing { kind: :shoe(:left), x: 4200, heading: :right },
-    Thing { kind: :shoe(:right), x: 7800, heading: :right },
-    Thing { kind: :trolley, x, heading: :left },
+    Thing(:shoe(:left), 4200, heading: :right),
+    Thing(:shoe(:right), 7800, heading: :right),
+    Thing(:trolley, x, heading: :left),
   ]).next(Side.right)
 
   expect row.things[4].x == shoe.0 and row.things[4].heading == shoe.1
