@@ -5,6 +5,7 @@ import ../rules/side { Both, Side }
 import ../rules/stairs { pixel }
 import ./color { Color }
 import ./picture { Picture }
+import ./sprite { Sprite }
 
 type Weave = plain | pinstripes | hoops | checks
 
@@ -38,6 +39,25 @@ const bent_leg = [
   (8, 24), (8, 29), (8, 32), (8, 33), (8, 33), (16, 31), (13, 28), (10, 25), (8, 21),
 ]
 
+// These are worn on a walker's coat. They're never red or blue, unlike the arrow for a stamp.
+const one_way = Sprite("""
+  .......XXX....
+  .......XXXXX..
+  XXXXXXXXXXXXXX
+  XXXXXXXXXXXXXX
+  .......XXXXX..
+  .......XXX....
+  """)
+
+const either_way = Sprite("""
+  ....XXX....XXX....
+  ..XXXXX....XXXXX..
+  XXXXXXXXXXXXXXXXXX
+  XXXXXXXXXXXXXXXXXX
+  ..XXXXX....XXXXX..
+  ....XXX....XXX....
+  """)
+
 // `x` is midway between the middles of the `shoes`. `raised` says which foot is in the air, if
 // either, and `sway` how many pixels the hips lean.
 pub data Pose { x: Int, shoes: Both<Int>, ground: Int, raised: Side?, sway: Int }
@@ -54,6 +74,14 @@ pub fn draw_commuter(edit picture: Picture, outfit: Outfit, pose: Pose) {
   }
 
   draw_coat(edit picture, outfit, pose.x + pose.sway, pose.ground - coat_top)
+}
+
+// Marks the back of a commuter's coat with the way that they're heading.
+pub fn draw_heading(edit picture: Picture, pose: Pose, heading: Side?) {
+  (x, top) = (pose.x + pose.sway, pose.ground - coat_top)
+  arrow = if heading is none { either_way } else { one_way }
+  picture.fill(x - 10, top + 1, 20, 8, :ink)
+  picture.stand(arrow, x, top + 8, is_flipped: heading == Side.left)
 }
 
 // A leg is a stack of slices, each two pixels high.

@@ -436,3 +436,39 @@ test "a standing crowd looks as it always has" {
   expect fingerprint(after_holding(:left, 120)) == 922386362
   expect fingerprint(after_holding(:right, 30)) == 261626632
 }
+
+// Which way the arrow points on each coat on a step, from left to right.
+fn arrows_on_coats(play: Play, step: Int) -> Text {
+  picture = draw(play, :playing)
+  lines = letters(picture, 0, tread_line(play, step) - 46, 416, 3)
+  var seen = ""
+  for x in 0..396 {
+    seen.add(match lines.map(line => Text(line[x..x + 20])).join(" ") {
+      "kkkkkkkccckkkkkkkkkk kkkkkccccckkkkkkkkkk kkkcccccccccccccckkk" => "←"
+      "kkkkkkkkkkccckkkkkkk kkkkkkkkkkccccckkkkk kkkcccccccccccccckkk" => "→"
+      "kkkkkccckkkkccckkkkk kkkccccckkkkccccckkk kcccccccccccccccccck" => "↔"
+      else => ""
+    })
+  }
+
+  seen
+}
+
+test "each walker's coat shows which way they're heading, and turns as they do" {
+  for (side, ticks, first_step, second_step) in [
+    (Side.left, 0, "→→←←", "→↔←"),
+    (Side.left, 10, "→→←←", "→←←"),
+    (Side.right, 10, "→→←←", "→→←"),
+    (Side.left, 33, "→→→←", "→←←"),
+    (Side.right, 33, "→←←←", "→→←"),
+  ] {
+    var play = Play(12, :walking, Both { left: none, right: none })
+    for _ in 0..ticks {
+      play.tick(Both { left: side == :left, right: side == :right })
+    }
+
+    expect arrows_on_coats(play, 1) == first_step and arrows_on_coats(play, 2) == second_step
+  }
+
+  expect arrows_on_coats(after_holding(:left, 10), 1) == ""
+}

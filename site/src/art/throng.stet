@@ -37,13 +37,16 @@ pub fn draw_legs(edit picture: Picture, fall: Fall, ticks: Int) {
     var rng = random.stream(row.things.sum(thing => thing.start.abs()), step)
     for i, outfit in rng.sample(Outfit.all, pairs.size) {
       pair = pairs[i]
-      legs.draw_commuter(edit picture, outfit, Pose {
+      pose = Pose {
         x: screen_x((pair.left.x + pair.right.x) / 2),
         shoes: Both { left: screen_x(pair.left.x), right: screen_x(pair.right.x) },
         ground: y,
         raised,
         sway: sway(wobble, ticks, taste(pair.left, :left, y)),
-      })
+      }
+
+      legs.draw_commuter(edit picture, outfit, pose)
+      if fall.gait == :walking { legs.draw_heading(edit picture, pose, pair.left.heading) }
     }
   }
 }

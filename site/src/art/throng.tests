@@ -8,10 +8,11 @@ test "the crowd wobbles more and more before it teeters, and settles afterward" 
   expect [0, 65, 130].map(age => unsteadiness(Foot { stance: :helpless, age })) == [10, 5, 0]
 }
 
-// The legs on the first two steps, with no fidgeting.
+// The legs on the first two steps, with no fidgeting, and without the arrows, which turn all at
+// once.
 fn legs_of(fall: Fall) -> Picture {
   var picture = Picture { scroll: -44 }
-  draw_legs(edit picture, fall, 0)
+  draw_legs(edit picture, Fall { ..fall, gait: :standing }, 0)
   picture
 }
 
