@@ -142,7 +142,7 @@ canvas {
   display: grid;
   grid-template-columns: repeat(auto-fit, minmax(13rem, 1fr));
   gap: 1.5rem 2rem;
-  max-width: 68rem;
+  max-width: 80rem;
   margin-inline: auto;
   padding: 2rem 1rem 3rem;
 }
@@ -176,6 +176,7 @@ canvas {
   canvas { width: min(68%, (100svh - var(--deck-height)) * 416 / 264) }
   .deck { padding: 0.25rem }
   .tools { grid-auto-flow: column }
+  .choice button { padding-inline: 0.5rem }
 
   .pad, .pad.right {
     position: absolute;
@@ -192,4 +193,11 @@ canvas {
   .pad strong { font-size: 0.9rem }
   .advice { display: block; min-height: 2lh; font-size: 0.8rem }
   .cabinet:has(.pads) { --deck-height: 3rem }
+}
+
+/* A window that's both low and narrow has no room for a third row of choices. */
+@media (orientation: landscape) and (max-width: 480px) {
+  .setup { column-gap: 0.375rem }
+  .choice button { padding-inline: 0.25rem; font-size: 0.75rem }
+  .deck.setup button.primary { width: 4.5rem; padding: 0; font-size: 0.875rem; line-height: 1.1; white-space: normal }
 }

@@ -22,13 +22,15 @@ const left_up: List<Text> = ["Let go to stamp", "Pinned"]
 const right_up: List<Text> = ["Pinned", "Let go to stamp"]
 const tied: List<Text> = ["A tie! Press again", "A tie! Press again"]
 
+const dusk = TestColor { r: 58, g: 51, b: 88, a: 255 }
 const red = TestColor { r: 245, g: 72, b: 79, a: 255 }
 const blue = TestColor { r: 51, g: 189, b: 240, a: 255 }
 const gold = TestColor { r: 255, g: 210, b: 60, a: 255 }
 
-fn start_match(opponent: Str = "Friend") -> BrowserTab {
+fn start_match(opponent: Str = "Friend", gait: Str = "Walking") -> BrowserTab {
   tab = open_tab("/")
   tab.click(opponent)
+  tab.click(gait)
   tab.type("Crowd 1–9999", "12")
   tab.click("Drop the coin")
   tab
@@ -58,7 +60,7 @@ test "each key lifts its own side and pins the other, until it's let go" {
 }
 
 test "the canvas shows the coin, and a left shoe leaving the first step" {
-  tab = start_match()
+  tab = start_match(gait: "Standing")
   wait(100ms)
   expect pixel(tab, 207, 95) == gold
   expect pixel(tab, 237, 158) == red and pixel(tab, 179, 158) == blue
@@ -73,7 +75,7 @@ test "the canvas has the picture that the other tests read, in all eight colors"
   tab = start_match()
   tab.press("escape")
   wait(100ms)
-  picture = scene.draw(Play(12, :standing, Both { left: none, right: none }), :paused)
+  picture = scene.draw(Play(12, :walking, Both { left: none, right: none }), :paused)
   for color in Color.all {
     // These are the blocks whose last pixel is on the screen, with nothing in front of it.
     var corners = List<(Int, Int)>()
@@ -503,6 +505,61 @@ test "the computer beats someone who does nothing, and a replay starts from nil"
   expect tab.texts(css("#commentary")) == ["Coin 1 (First to 3 wins)"]
 }
 
+// Checks that this is the one gait that's chosen, and that the canvas has such a crowd.
+fn expect_chosen(tab: BrowserTab, gait: Str) {
+  expect tab.texts(css(`[aria-label="The crowd"] [aria-pressed="true"]`)) == [gait]
+  expect tab.name_of(css("canvas")).contains("{gait.lower_ascii()} crowd")
+}
+
+test "Walking is chosen at first, and the demonstration follows the choice" {
+  tab = open_tab("/")
+  expect_chosen(tab, "Walking")
+  for gait in ["Standing", "Walking"] {
+    tab.click(gait)
+    expect_chosen(tab, gait)
+  }
+}
+
+test "Rematch, Replay and Change players keep the choice of walking or standing" {
+  set_time_limit(120s)
+  gait = each("Walking", "Standing")
+  tab = start_match(opponent: "Tap dancer", gait: gait)
+  tab.set_frame_rate(10)
+  for button in ["Rematch", "Replay", "Change players"] {
+    expect becomes_true(200s, () => tab.is_visible("Rematch"))
+    tab.click(css("button", showing: button))
+    expect tab.name_of(css("canvas")).contains("{gait.lower_ascii()} crowd")
+  }
+
+  expect_chosen(tab, gait)
+}
+
+// Whether the shadow of a shoe that's this far right of the center line is on the first step.
+fn has_shadow_at(tab: BrowserTab, place: Int) -> Bool {
+  [-12, -11, 10, 11].map(x => pixel(tab, 208 + place + x, 163) == dusk)
+    == [false, true, true, false]
+}
+
+test "a pause stops a shoe in mid-swing, and it then goes on" {
+  set_time_limit(120s)
+  tab = start_match()
+  tab.key_down("a")
+  wait(300ms)
+  tab.press("escape")
+  wait(50ms)
+  place =
+    [112, 113, 114].first_where(x => has_shadow_at(tab, x)) else panic("the shoe isn't halfway")
+  trolley = List.filled_by(24, x => pixel(tab, 356 + x, 201))
+  wait(2s)
+  expect has_shadow_at(tab, place) and List.filled_by(24, x => pixel(tab, 356 + x, 201)) == trolley
+  tab.press("escape")
+  wait(400ms)
+  tab.key_up("a")
+  wait(400ms)
+  expect [-158, -122, -57, -21, 21, 57, 104, 158].all(x => has_shadow_at(tab, x))
+  expect List.filled_by(24, x => pixel(tab, 356 + x, 201)) != trolley
+}
+
 test "the button and the M key both mute, and the choice outlasts a reload" {
   tab = start_match()
   expect tab.attribute("Mute", "aria-pressed") == "false"
@@ -560,6 +617,18 @@ test "the staircase, the choices and Drop the coin are in view on the first scre
   expect cut_off == []
 }
 
+test "Walking, Standing and Drop the coin are in view on a small phone, and in a tiny window" {
+  set_time_limit(120s)
+  tab = open_tab("/")
+  for (width, height) in [(568, 320), (320, 320), (360, 200), (480, 200)] {
+    tab.resize(width, height)
+    expect not tab.overflows_horizontally(css("html, button"))
+    for button in ["Walking", "Standing", "Drop the coin"] {
+      expect is_in_view(tab.bounding_box(button), width, height)
+    }
+  }
+}
+
 test "a pause leaves the pads in their places, and all is in view with nothing covered" {
   set_time_limit(120s)
   (width, height) = each((568, 320), (360, 640), (844, 390), (1366, 650), (320, 568), (700, 500))
@@ -575,9 +644,10 @@ test "a pause leaves the pads in their places, and all is in view with nothing c
   }
 }
 
-test "the guide says how long a match is, and lists the shortcuts" {
+test "the guide says how long a match is, explains walking, and lists the shortcuts" {
   tab = open_tab("/")
   expect tab.has_text(css(".guide"), "The first to 3 coins wins")
+  expect tab.has_text(css(".guide"), "walking takes both of you")
   expect tab.texts(css(".guide dt")) == ["Pause", "Mute"]
 }
 

@@ -32,12 +32,13 @@ fn animate(element: HTMLCanvasElement) {
 
 pub view Staircase() {
   live seed = session.showing.game.seed
+  live gait = session.showing.game.fall.gait
 
   <canvas
     width={screen_width}
     height={screen_height}
     role="img"
-    aria-label="A coin among the red left feet and blue right feet of crowd {@seed}"
+    aria-label="A coin among the red left feet and blue right feet of {@gait.name} crowd {@seed}"
     on.mount={await animate(element)}
   ></canvas>
 }

@@ -23,6 +23,14 @@ pub view Guide(children: view()) {
       </p>
     </div>
     <div>
+      <h2>"Walk"</h2>
+      <p>
+        "In a walking crowd, a lifted shoe swings the way that the arrow on its coat points. "
+        "It can go only a stride, so walking takes both of you. "
+        "Trolleys roll by themselves, and everyone turns back from whatever's in the way."
+      </p>
+    </div>
+    <div>
       <h2>"Don't teeter"</h2>
       <p>
         "You have just over a second in the air. Any longer, and your feet drop and you're helpless. "

@@ -1,7 +1,7 @@
 // What's under the canvas on each screen.
 import icons { Icon }
 import ./pads { Pad }
-import ./rules/crowd { Seed }
+import ./rules/crowd { Gait, Seed }
 import ./rules/robot { Skill }
 import ./session
 import ./sound
@@ -20,6 +20,19 @@ pub view Setup() {
     <label class="choice">
       "Crowd 1–9999" <input inputmode="numeric" required value={edit @seed}/>
     </label>
+    <div class="choice" role="group" aria-label="The crowd">
+      <div>
+        for gait in Gait.all {
+          <button
+            type="button"
+            aria-pressed={session.gait == gait}
+            on.click={session.choose_gait(gait)}
+          >
+            {gait.label}
+          </button>
+        }
+      </div>
+    </div>
     <button class="primary" autofocus disabled={@seed is none}>"Drop the coin"</button>
   </form>
 }

@@ -2,7 +2,7 @@
 import ./art/scene { Phase }
 import ./controls { Controls, Grip }
 import ./play { Play }
-import ./rules/crowd { Seed }
+import ./rules/crowd { Gait, Seed }
 import ./rules/robot { Skill }
 import ./rules/side { Both, Side }
 import ./sound
@@ -13,6 +13,7 @@ pub var phase = Phase.title
 // The computer's skill, if it has the right feet.
 pub var opponent: Skill? = none
 
+pub var gait = Gait.walking
 pub var seed = any_seed()
 pub var showing = demo()
 var held = Controls()
@@ -21,7 +22,7 @@ fn any_seed() -> Seed { 1 + Random.below(9999) }
 
 // Two robots play behind the title.
 fn demo() -> Play {
-  Play(any_seed(), :standing, Both { left: :commuter, right: :commuter })
+  Play(any_seed(), @gait, Both { left: :commuter, right: :commuter })
 }
 
 pub fn is_in_match() -> Bool { @phase is :playing | :paused }
@@ -35,9 +36,15 @@ fn go_to(next: Phase) {
 
 pub fn choose_opponent(skill: Skill?) { @opponent = skill }
 
+pub fn choose_gait(chosen: Gait) {
+  if chosen == @gait { return }
+  @gait = chosen
+  @showing = demo()
+}
+
 pub fn start(crowd_seed: Seed) {
   @seed = crowd_seed
-  @showing = Play(crowd_seed, :standing, Both { left: none, right: @opponent })
+  @showing = Play(crowd_seed, @gait, Both { left: none, right: @opponent })
   go_to(:playing)
 }
 
