@@ -534,6 +534,39 @@ test "Rematch, Replay and Change players keep the choice of walking or standing"
   expect_chosen(tab, gait)
 }
 
+// Counts the places in each hat that show gold, once the camera is at the bottom of the stairs.
+fn coins_in_hats(tab: BrowserTab) -> List<Int> {
+  // Confetti may cover a part of a coin.
+  [132, 284].map(
+    hat => [-15, 0, 15].count(x => [-2, 2].any(off => pixel(tab, hat + x + off, 217 + off) == gold))
+  )
+}
+
+test "the hats show a win by three coins to one, and are empty again in the rematch" {
+  set_time_limit(300s)
+  tab = start_match(gait: "Standing")
+  tab.resize(568, 320)
+  tab.set_frame_rate(10)
+
+  // Each coin gets one stamp, as it lies on the first step.
+  for number, key in ["l", "a", "l", "a"] {
+    while not tab.has_text(css("#commentary"), "Coin {number + 1}") { wait(200ms) }
+    wait(2100ms)
+    tab.key_down(key)
+    wait(600ms)
+    tab.key_up(key)
+    wait(20s)
+  }
+
+  expect becomes_true(10s, () => tab.is_visible("Rematch"))
+  expect tab.texts(css("#commentary")) == ["Right feet win! (Left 1, Right 3)"]
+  expect coins_in_hats(tab) == [1, 3]
+  tab.click("Rematch")
+  wait(23s)
+  expect pixel(tab, 82, 217) == red and coins_in_hats(tab) == [0, 0]
+  expect tab.name_of(css("canvas")).contains("standing crowd")
+}
+
 // Whether the shadow of a shoe that's this far right of the center line is on the first step.
 fn has_shadow_at(tab: BrowserTab, place: Int) -> Bool {
   [-12, -11, 10, 11].map(x => pixel(tab, 208 + place + x, 163) == dusk)

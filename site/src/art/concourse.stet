@@ -7,7 +7,7 @@ import ./layout { ground, screen_x }
 import ./picture { Picture, middle, screen_width }
 import ./station { tread_back }
 
-const brim = ground(concourse)
+pub const brim = ground(concourse)
 const hat_half_width = (hat_edge - drain_edge) / pixel / 2
 const crown_half_width = hat_half_width - 12
 

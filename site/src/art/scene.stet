@@ -1,6 +1,7 @@
 // Puts a whole frame together, from back to front.
 import ../play { Play }
 import ../rules/game { rest_ticks }
+import ../rules/side { Both }
 import ./color
 import ./concourse { draw_concourse }
 import ./effects { draw_confetti }
@@ -39,11 +40,13 @@ fn draw_world(play: Play) -> Picture {
   // These come after the legs and the effects, so that neither can hide what the coin hits.
   throng.draw_shoes_and_cases(edit picture, play.game.fall)
   money.draw_aim(edit picture, play.game.fall)
+  money.draw_takings(edit picture, play.game)
   coin = play.game.fall.coin
   if coin.outcome() is none {
     money.draw_coin(edit picture, coin, play.forward, play.ticks)
   } else {
-    money.draw_sinking(edit picture, coin, play.game.rested)
+    scores = Both { left: play.game.score(:left), right: play.game.score(:right) }
+    money.draw_sinking(edit picture, coin, scores, play.game.rested)
   }
 
   picture.scroll = 0

@@ -472,3 +472,32 @@ test "each walker's coat shows which way they're heading, and turns as they do" 
 
   expect arrows_on_coats(after_holding(:left, 10), 1) == ""
 }
+
+// Counts the patches of gold along the opening of each hat.
+fn coins_in_hats(play: Play, phase: Phase) -> List<Int> {
+  picture = draw(play, phase)
+  [92, 244].map(left => {
+    line = letters(picture, left, tread_line(play, 10) - 5, 80, 1)[0]
+    line.split_text("kg").list().size - 1
+  })
+}
+
+test "each hat shows the coins that it has won, both before a coin lands and after" {
+  set_time_limit(120s)
+  gait = each(Gait.all)
+  var seen = Set<List<Int>>()
+  for seed in 1..=12 {
+    var play = Play(seed, gait, Both { left: :commuter, right: :commuter })
+    while not play.game.is_over() {
+      play.tick(neither)
+      coin = play.game.fall.coin
+      if (coin.step == 10 and coin.ticks == 0) or play.game.rested is 100 | 240 {
+        coins = coins_in_hats(play, if play.game.is_over() { :finished } else { :playing })
+        expect coins == [play.game.score(:left), play.game.score(:right)]
+        seen.add(coins)
+      }
+    }
+  }
+
+  for score in [[0, 0], [2, 2], [1, 3], [3, 1]] { expect seen.has(score) }
+}
