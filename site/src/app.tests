@@ -662,6 +662,20 @@ test "Walking, Standing and Drop the coin are in view on a small phone, and in a
   }
 }
 
+test "the line under the title's staircase has letters twice as large on a small phone" {
+  set_time_limit(120s)
+  (width, height, is_large) = each((568, 320, true), (1366, 650, false))
+  tab = open_tab("/")
+  tab.resize(width, height)
+  wait(100ms)
+
+  // Only the large letters reach up to this line. The picture is centered in the canvas's box.
+  box = tab.bounding_box(css("canvas"))
+  y = 252.0 * box.height / 264.0
+  line = List.filled_by(20, x => tab.color_at(css("canvas"), box.width / 2.0 + F64(x), y))
+  expect line.any(seen => seen.r > 200) == is_large
+}
+
 test "a pause leaves the pads in their places, and all is in view with nothing covered" {
   set_time_limit(120s)
   (width, height) = each((568, 320), (360, 640), (844, 390), (1366, 650), (320, 568), (700, 500))

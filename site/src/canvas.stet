@@ -23,7 +23,8 @@ fn animate(element: HTMLCanvasElement) {
   pen = element.get_context("2d") else return
   var last_frame = await Window.next_frame()
   loop {
-    paint(pen, scene.draw(session.showing, session.phase))
+    is_shrunk = session.phase == :title and element.client_height < screen_height
+    paint(pen, scene.draw(session.showing, session.phase, is_shrunk: is_shrunk))
     now = await Window.next_frame()
     session.advance(now - last_frame)
     last_frame = now

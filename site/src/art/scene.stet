@@ -13,7 +13,8 @@ import ./throng
 
 pub type Phase = title | playing | paused | finished
 
-pub fn draw(play: Play, phase: Phase) -> Picture {
+// `is_shrunk` says that the canvas is shown at less than its own size.
+pub fn draw(play: Play, phase: Phase, is_shrunk: Bool = false) -> Picture {
   var picture = draw_world(play)
   if phase == :finished and play.game.winner() is some(side) {
     draw_confetti(edit picture, color.of_side(side), play.game.rested - rest_ticks)
@@ -21,7 +22,7 @@ pub fn draw(play: Play, phase: Phase) -> Picture {
 
   if phase != :title { signs.draw_scoreboard(edit picture, play.game) }
   match phase {
-    :title => signs.draw_title(edit picture)
+    :title => signs.draw_title(edit picture, is_shrunk)
     :paused => signs.draw_pause(edit picture, play.game)
     :playing | :finished => signs.draw_remark(edit picture, play.game)
   }

@@ -69,13 +69,22 @@ fn draw_banner(edit picture: Picture, remark: Remark, top: Int, shade: Color) {
   font.write(edit picture, remark.detail, middle, top + 36, :cream, size: 2)
 }
 
-pub fn draw_title(edit picture: Picture) {
+// On a canvas that `is_shrunk`, the smallest letters lose strokes, so there are fewer and larger
+// ones.
+pub fn draw_title(edit picture: Picture, is_shrunk: Bool) {
   picture.fill(0, 0, screen_width, 36, :ink)
   font.write(edit picture, "Left feet,", 106, 8, :red, size: 4)
   font.write(edit picture, "Right feet", 308, 8, :blue, size: 4)
 
   top = screen_height - 16
   picture.fill(0, top, screen_width, 16, :ink)
+  if is_shrunk {
+    font.write(edit picture, "Left A", 30, top + 3, :red, size: 2)
+    font.write(edit picture, "Hold to lift, let go to stamp", middle - 4, top + 3, :cream, size: 2)
+    font.write(edit picture, "Right L", screen_width - 33, top + 3, :blue, size: 2)
+    return
+  }
+
   font.write(edit picture, "Left holds A", 38, top + 6, :red)
   font.write(
     edit picture,
