@@ -96,6 +96,8 @@ pub type Crowd = List<Row> where it.size == concourse + 1
 
 // The crowd that a match's coin falls through, where the first coin is number 0.
 pub fn gather(seed: Seed, coin_number: Int, gait: Gait) -> Crowd {
+  claim every row in result { row.mirrors(row) }
+
   var rng = random.stream(seed, coin_number)
   List.filled_by(concourse + 1, step => {
     half = right_half(step, edit rng)

@@ -2,12 +2,13 @@
 //
 // If the players trade their key presses, everything happens in the mirror. So for each way that
 // Left can win a coin from a crowd, there's exactly one way that Right can.
-import ./coin { Coin, Hit, Outcome }
+import ./coin { Coin, Hit, Outcome, Place }
 import ./crowd { Crowd, Gait }
 import ./feet { Feet, Stamp }
 import ./game { Fall, Game }
 import ./row { Row }
 import ./side { Both, Side }
+import ./walking
 
 // Presses that come together lift nobody.
 pub proof fn a_tie_lifts_nobody(feet: Feet) {
@@ -34,17 +35,93 @@ spec fn are_mirrored_coins(one: Coin, other: Coin) -> Bool {
     and one == Coin { ..other, x: one.x, speed: one.speed, hit: other.hit.map(mirrored_hit) }
 }
 
+spec fn are_mirrored_crowds(one: Crowd, other: Crowd) -> Bool {
+  every step in 0..one.size { one[step].mirrors(other[step]) }
+}
+
 spec fn are_mirrored(one: Fall, other: Fall) -> Bool {
-  one.crowd == other.crowd
+  one.gait == other.gait
+    and are_mirrored_crowds(one.crowd, other.crowd)
     and one.feet == other.feet.swapped()
     and are_mirrored_coins(one.coin, other.coin)
 }
 
-proof fn the_coin_is_fair(one: Coin, other: Coin, row: Row, feet: Feet, stamp: Stamp?) {
-  require are_mirrored_coins(one, other)
-  claim if one.next(row, feet.swapped(), stamp.map(mirrored_stamp)) returns next {
-    if other.next(row, feet, stamp) returns mirror { are_mirrored_coins(next, mirror) }
+proof fn a_swing_is_fair(one: Row, other: Row, i: Int, lifted: Side) {
+  require one.mirrors(other) and 0 <= i < one.things.size
+  claim walking.swung(one, i, lifted)
+    == walking.swung(other, one.things.size - 1 - i, lifted.rival()).mirrored()
+}
+
+proof fn a_roll_is_fair(one: Row, other: Row, i: Int) {
+  require one.mirrors(other) and 0 <= i < one.things.size
+  claim walking.rolled(one, i) == walking.rolled(other, one.things.size - 1 - i).mirrored()
+}
+
+proof fn shoes_are_fair(one: Row, other: Row, lifted: Side) {
+  require one.mirrors(other)
+  claim one.swung(lifted).mirrors(other.swung(lifted.rival()))
+
+  prove every i in 0..one.things.size {
+    walking.swung(one, i, lifted)
+      == walking.swung(other, one.things.size - 1 - i, lifted.rival()).mirrored()
+  } by {
+    a_swing_is_fair(one, other, i, lifted)
   }
+}
+
+proof fn trolleys_are_fair(one: Row, other: Row) {
+  require one.mirrors(other)
+  claim one.rolled().mirrors(other.rolled())
+
+  prove every i in 0..one.things.size {
+    walking.rolled(one, i) == walking.rolled(other, one.things.size - 1 - i).mirrored()
+  } by {
+    a_roll_is_fair(one, other, i)
+  }
+}
+
+proof fn walking_is_fair(one: Row, other: Row, lifted: Side?) {
+  require one.mirrors(other)
+  claim one.next(lifted).mirrors(other.next(lifted?.rival()))
+
+  if lifted is some(side) {
+    shoes_are_fair(one, other, side)
+    trolleys_are_fair(one.swung(side), other.swung(side.rival()))
+  } else {
+    trolleys_are_fair(one, other)
+  }
+}
+
+proof fn finding_a_thing_is_fair(one: Row, other: Row, x: Place) {
+  require one.mirrors(other)
+  claim one.thing_at(x) == other.thing_at(-x)?.mirrored()
+
+  prove other.mirrors(one)
+}
+
+proof fn finding_a_shoe_is_fair(one: Row, other: Row, side: Side, x: Place) {
+  require one.mirrors(other)
+  claim one.shoe_near(side.rival(), x) == other.shoe_near(side, -x)?.mirrored()
+
+  prove other.mirrors(one)
+}
+
+proof fn the_coin_is_fair(
+  one: Coin,
+  other: Coin,
+  row: Row,
+  other_row: Row,
+  feet: Feet,
+  stamp: Stamp?,
+) {
+  require are_mirrored_coins(one, other) and row.mirrors(other_row)
+  claim if one.next(row, feet.swapped(), stamp.map(mirrored_stamp)) returns next {
+    if other.next(other_row, feet, stamp) returns mirror { are_mirrored_coins(next, mirror) }
+  }
+
+  x = (one.x + one.speed).clamp(-coin.farthest, coin.farthest)
+  finding_a_thing_is_fair(row, other_row, x)
+  if stamp is some(given) { finding_a_shoe_is_fair(row, other_row, given.side, x) }
 }
 
 // This holds in any state, with any keys, including both at once.
@@ -52,14 +129,25 @@ pub proof fn each_tick_is_fair(one: Fall, other: Fall, keys: Both<Bool>) {
   require are_mirrored(one, other)
   claim are_mirrored(one.after(keys), other.after(keys.swapped()))
 
-  // The feet and their stamp are mirrored, and so the coin is.
+  // The feet and their stamp are mirrored, and so the crowd is, and then the coin.
   prove one.feet.next(keys) == other.feet.next(keys.swapped()).swapped()
   prove one.feet.stamp(keys) == other.feet.stamp(keys.swapped()).map(mirrored_stamp)
+
+  lifted = one.feet.next(keys).lifted()
+  prove other.feet.next(keys.swapped()).lifted() == lifted?.rival()
+  prove every step in 0..one.crowd.size {
+    one.crowd[step].next(lifted).mirrors(other.crowd[step].next(lifted?.rival()))
+  } by {
+    walking_is_fair(one.crowd[step], other.crowd[step], lifted)
+  }
+
+  prove are_mirrored_crowds(one.after(keys).crowd, other.after(keys.swapped()).crowd)
 
   the_coin_is_fair(
     one.coin,
     other.coin,
-    other.crowd[other.coin.step],
+    one.after(keys).crowd[one.coin.step],
+    other.after(keys.swapped()).crowd[other.coin.step],
     other.feet.next(keys.swapped()),
     other.feet.stamp(keys.swapped()),
   )
@@ -70,7 +158,8 @@ spec fn leads_to(before: Fall, keys: Both<Bool>, after: Fall) -> Bool {
 }
 
 // Whether `one` is a coin's fall from the top, tick by tick, when these keys are held, and `other`
-// is its fall through the same crowd when the players trade keys.
+// is its fall through the same crowd when the players trade keys. Every crowd starts as its own
+// mirror image.
 spec fn are_traded(
   gait: Gait,
   crowd: Crowd,
@@ -78,7 +167,8 @@ spec fn are_traded(
   one: [Fall],
   other: [Fall],
 ) -> Bool {
-  one.size == keys.size + 1
+  are_mirrored_crowds(crowd, crowd)
+    and one.size == keys.size + 1
     and other.size == keys.size + 1
     and one[0] == Fall { gait, crowd }
     and other[0] == Fall { gait, crowd }

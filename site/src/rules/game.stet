@@ -42,6 +42,15 @@ pub fn Fall.tick(edit self, keys: Both<Bool>) {
   claim if old @coin.outcome() is not none { @coin.outcome() == old @coin.outcome() }
   claim if old @coin.outcome() is none { turns_only_at_something(old self, self) }
 
+  // A shoe on the ground never moves, even in the tick in which it lands.
+  claim every step, row in old @crowd {
+    every i, shoe in row.things {
+      if shoe.kind is :shoe(side) and @feet.of(side).stance != :lifted {
+        @crowd[step].things.get(i)?.x == shoe.x
+      }
+    }
+  }
+
   // Nothing else moves the feet, the crowd or the coin, so all that's claimed of them holds for a
   // whole tick.
   claim @gait == old @gait and @feet == (old @feet).next(keys)

@@ -108,9 +108,16 @@ pub type Row { pub readonly things: List<Thing> }
   claim are_spaced(@things) and are_trolleys_apart(@things)
   claim are_paired(@things)
 
+pub spec fn Row.mirrors(self, other: Row) -> Bool {
+  @things.size == other.things.size
+    and every i in 0..@things.size { @things[i] == other.things[@things.size - 1 - i].mirrored() }
+}
+
 // A row that's its own mirror image, given what's right of the center line, from the middle
 // outward.
 pub fn Row.new(half: [Thing]) -> Row {
+  claim result.mirrors(result)
+
   things = half.reversed().map(thing => thing.mirrored()) + half
   if not (are_spaced(things) and are_trolleys_apart(things) and are_paired(things)) {
     panic("a row was laid out wrongly")
@@ -121,15 +128,27 @@ pub fn Row.new(half: [Thing]) -> Row {
 
 // A walking row one tick later, where `lifted` is the side whose feet are up in that tick.
 pub fn Row.next(self, lifted: Side?) -> Row {
+  // Nothing comes, goes or jumps. Only lifted shoes and trolleys move, at most 30 and 18 pixels a
+  // second.
+  claim result.things.size == @things.size
+  claim every i, was in @things {
+    now = result.things[i]
+    now.kind == was.kind and match was.kind {
+      :shoe(side) if lifted == side => (now.x - was.x).abs() <= 25
+      :trolley => (now.x - was.x).abs() <= 15
+      else => now.x == was.x
+    }
+  }
+
   // The shoes go first, so a shoe has any room that a trolley wants too.
   if lifted is some(side) { @swung(side).rolled() } else { @rolled() }
 }
 
-fn Row.swung(self, lifted: Side) -> Row {
+pub fn Row.swung(self, lifted: Side) -> Row {
   Row { things: List.filled_by(@things.size, i => walking.swung(self, i, lifted)) }
 }
 
-fn Row.rolled(self) -> Row {
+pub fn Row.rolled(self) -> Row {
   Row { things: List.filled_by(@things.size, i => walking.rolled(self, i)) }
 }
 
