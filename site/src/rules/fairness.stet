@@ -52,11 +52,6 @@ proof fn a_swing_is_fair(one: Row, other: Row, i: Int, lifted: Side) {
     == walking.swung(other, one.things.size - 1 - i, lifted.rival()).mirrored()
 }
 
-proof fn a_roll_is_fair(one: Row, other: Row, i: Int) {
-  require one.mirrors(other) and 0 <= i < one.things.size
-  claim walking.rolled(one, i) == walking.rolled(other, one.things.size - 1 - i).mirrored()
-}
-
 proof fn shoes_are_fair(one: Row, other: Row, lifted: Side) {
   require one.mirrors(other)
   claim one.swung(lifted).mirrors(other.swung(lifted.rival()))
@@ -75,8 +70,6 @@ proof fn trolleys_are_fair(one: Row, other: Row) {
 
   prove every i in 0..one.things.size {
     walking.rolled(one, i) == walking.rolled(other, one.things.size - 1 - i).mirrored()
-  } by {
-    a_roll_is_fair(one, other, i)
   }
 }
 
@@ -87,23 +80,17 @@ proof fn walking_is_fair(one: Row, other: Row, lifted: Side?) {
   if lifted is some(side) {
     shoes_are_fair(one, other, side)
     trolleys_are_fair(one.swung(side), other.swung(side.rival()))
-  } else {
-    trolleys_are_fair(one, other)
   }
 }
 
 proof fn finding_a_thing_is_fair(one: Row, other: Row, x: Place) {
   require one.mirrors(other)
   claim one.thing_at(x) == other.thing_at(-x)?.mirrored()
-
-  prove other.mirrors(one)
 }
 
 proof fn finding_a_shoe_is_fair(one: Row, other: Row, side: Side, x: Place) {
   require one.mirrors(other)
   claim one.shoe_near(side.rival(), x) == other.shoe_near(side, -x)?.mirrored()
-
-  prove other.mirrors(one)
 }
 
 proof fn the_coin_is_fair(
@@ -134,7 +121,6 @@ pub proof fn each_tick_is_fair(one: Fall, other: Fall, keys: Both<Bool>) {
   prove one.feet.stamp(keys) == other.feet.stamp(keys.swapped()).map(mirrored_stamp)
 
   lifted = one.feet.next(keys).lifted()
-  prove other.feet.next(keys.swapped()).lifted() == lifted?.rival()
   prove every step in 0..one.crowd.size {
     one.crowd[step].next(lifted).mirrors(other.crowd[step].next(lifted?.rival()))
   } by {
