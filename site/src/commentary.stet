@@ -21,6 +21,7 @@ pub fn remark(game: Game) -> Remark? {
   match game.fall.coin.outcome() {
     some(:hat(side)) => Remark { headline: "{side.label} takes it!", detail: score(game) }
     some(:drain) => Remark { headline: "Down the drain", detail: score(game) }
+    some(:stuck) => Remark { headline: "Stuck on the lid", detail: score(game) }
     none if game.fall.coin.step == 0 => Remark {
       headline: "Coin {game.coin_number()}",
       detail: stakes(game),

@@ -13,6 +13,7 @@ pub type Cue =
   | bump
   | knock(Side)
   | drum
+  | clang  // It bounced off the lid.
   | landing(Outcome)
   | victory
 
@@ -43,6 +44,7 @@ fn coin_cue(before: Coin, coin: Coin) -> Cue? {
     :tread | :edge => :ring(before.step)
     :bumper(_) => :bump
     :drum => :drum
+    :lid => :clang
     else => :clack
   }
 }

@@ -50,6 +50,11 @@ fn at_full_speed(cue: Cue) -> List<Note> {
     :bump => [Note { pitch: 330.0, length: 0.14, volume: 0.06, wave: :harsh, slide: 2.0 }]
     :knock(_) => tune([19, 24], 0.05)
     :drum => [Note { pitch: 210.0, length: 0.4, volume: 0.45, wave: :pure, slide: 0.45 }]
+    :clang | :landing(:stuck) => [
+      Note { pitch: 440.0, length: 0.5, volume: 0.2 },
+      Note { pitch: 647.0, length: 0.3, volume: 0.05, wave: :harsh },
+      Note { pitch: 1214.0, length: 0.4, volume: 0.1, wave: :pure },
+    ]
     :landing(:hat(_)) => tune([12, 16, 19, 24], 0.08)
     :landing(:drain) => [
       Note { pitch: 180.0, length: 0.18, volume: 0.3, wave: :pure, slide: 4.0, delay: 0.2 },

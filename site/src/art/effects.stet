@@ -36,7 +36,7 @@ fn Effects.start(edit self, cue: Cue, at: Point, step: Int) {
   knees = Point { x: at.x.clamp(50, screen_width - 50), y: ground(step) - 39 }
   match cue {
     :clack => @bursts.push(Burst { at, color: :cream, life: 8 })
-    :bump | :drum => @bursts.push(Burst { at, color: :cream, life: 16 })
+    :bump | :drum | :clang => @bursts.push(Burst { at, color: :cream, life: 16 })
     :knock(side) => @bursts.push(Burst { at, color: color.of_side(side), life: 30 })
     :landing(:hat(_)) => {
       for life in [40, 65, 90] { @bursts.push(Burst { at, color: :gold, life }) }

@@ -46,7 +46,7 @@ pub fn draw_remark(edit picture: Picture, game: Game) {
   remark = commentary.remark(game) else return
   match game.fall.coin.outcome() {
     none => draw_banner(edit picture, remark, 22, :gold)
-    some(:drain) => draw_banner(edit picture, remark, 84, :cream)
+    some(:drain | :stuck) => draw_banner(edit picture, remark, 84, :cream)
     some(:hat(side)) => draw_banner(edit picture, remark, 84, color.of_side(side))
   }
 }

@@ -33,7 +33,7 @@ pub const farthest = wall - coin_radius
 pub type Place = Int where -farthest <= it <= farthest
 
 // A bumper is a shoe that's pinned, and a knock is a shoe that stamps.
-pub type Hit = wall | tread | edge | drum | thing(Thing) | bumper(Thing) | knock(Thing)
+pub type Hit = wall | tread | edge | drum | lid | thing(Thing) | bumper(Thing) | knock(Thing)
 
 pub data Coin {
   step: Step = 0,
@@ -41,26 +41,32 @@ pub data Coin {
   speed: Int = 0,
   height: Int = 0,  // This is from the tread of `step` to the bottom of the coin.
   rise: Int = 0,
-  ticks: Int = 0,    // This counts from when it left the step above.
-  hit: Hit? = none,  // This is what it hit in the latest tick.
+  ticks: Int = 0,         // This counts from when it left the step above.
+  hit: Hit? = none,       // This is what it hit in the latest tick.
+  has_lid: Bool = false,  // This says that it's played with a lid over the drain.
 }
 
-pub type Outcome = hat(Side) | drain
-
-fn outcome_at(x: Int) -> Outcome {
-  if x.abs() < drain_edge { :drain } else if x < 0 { :hat(:left) } else { :hat(:right) }
-}
+// A coin that falls straight down onto the middle of the lid is stuck there, and counts for nobody.
+// It has no nearer hat and no direction, so any bounce into a hat would favor a side.
+pub type Outcome = hat(Side) | drain | stuck
 
 // Where the coin has ended up, or none if it's still on its way.
 pub fn Coin.outcome(self) -> Outcome? {
   // A coin counts for whatever it's lying in.
   spec has_landed = @step == concourse and @height == 0
-  claim (result == Outcome.drain) == (has_landed and -drain_edge < @x < drain_edge)
+  claim (result == Outcome.drain) == (has_landed and not @has_lid and -drain_edge < @x < drain_edge)
+  claim (result == Outcome.stuck) == (has_landed and @has_lid and @x == 0 and @speed == 0)
   claim every side: Side {
     (result == Outcome.hat(side)) == (has_landed and drain_edge <= side.sign * @x <= hat_edge)
   }
 
-  if @step == concourse and @height == 0 and @x.abs() <= hat_edge { outcome_at(@x) } else { none }
+  if @step != concourse or @height != 0 or @x.abs() > hat_edge { return none }
+  if @x.abs() >= drain_edge {
+    return :hat(if @x < 0 { :left } else { :right })
+  }
+
+  if not @has_lid { return :drain }
+  if @x == 0 and @speed == 0 { :stuck } else { none }
 }
 
 // The direction that leads away from a thing. From dead center, that's toward the drain, or toward
@@ -89,7 +95,7 @@ pub fn Coin.flown(self) -> Coin {
 }
 
 fn Coin.leaving_step(self, hit: Hit?, speed: Int, rise: Int) -> Coin {
-  Coin { step: @step + 1, x: @x, speed, height: @height + step_height, rise, hit }
+  Coin { ..self, step: @step + 1, speed, height: @height + step_height, rise, ticks: 0, hit }
 }
 
 // A rolling coin trips on the step's edge, and one that's in the air just sails over it.
@@ -136,6 +142,17 @@ fn Coin.on_the_ground(self) -> Coin {
     }
   }
 
+  // The lid sends it toward the nearer hat, or from dead center, on the way that it was going.
+  toward = if @x == 0 { @speed } else { @x }
+  if @step == concourse and @has_lid and @x.abs() < drain_edge and toward != 0 {
+    return Coin {
+      ..self,
+      hit: :lid,
+      speed: if toward < 0 { -drum_speed } else { drum_speed },
+      rise: drum_hop,
+    }
+  }
+
   Coin { ..self, hit: :tread, rise: @rebound() }
 }
 
@@ -146,6 +163,7 @@ spec fn is_real(
   x: Int,
   height: Int,
   step: Int,
+  has_lid: Bool,
   row: Row,
   feet: Feet,
   stamp: Stamp?,
@@ -154,6 +172,7 @@ spec fn is_real(
     :wall => x.abs() + coin_radius == wall
     :tread | :edge => height == 0
     :drum => height == 0 and step == concourse and x.abs() > hat_edge
+    :lid => height == 0 and step == concourse and x.abs() < drain_edge and has_lid
     :thing(thing) | :bumper(thing) => row.things.has(thing)
       and thing.is_in_line(x)
       and height <= thing.kind.height()
@@ -180,7 +199,7 @@ pub fn Coin.next(self, row: Row, feet: Feet, stamp: Stamp?) -> Coin {
   spec height = result.height - (result.step - @step) * step_height
   claim match result.hit {
     none => result.speed == @speed and result.rise == @rise - gravity and height == @height + @rise
-    some(hit) => is_real(hit, result.x, height, @step, row, feet, stamp)
+    some(hit) => is_real(hit, result.x, height, @step, @has_lid, row, feet, stamp)
   }
 
   // The stairs are level, so they never steer it, and it never jumps sideways or leaves them.

@@ -107,6 +107,45 @@ test "a drum bounces a coin into the hat beside it, wherever it's struck" {
   }
 }
 
+// A coin in the tick in which it comes down at `x` on the concourse.
+fn come_down(x: Int, speed: Int, has_lid: Bool) -> Coin {
+  coin = Coin { step: concourse, x: x - speed, speed, height: 100, rise: -200, has_lid }
+  coin.next(Row([]), Feet(), none)
+}
+
+fn Coin.at_rest(self) -> Coin {
+  var coin = self
+  while coin.outcome() is none { coin = coin.next(Row([]), Feet(), none) }
+  coin
+}
+
+test "the lid is just as wide as the drain" {
+  sign = each(-1, 1)
+  hat = Outcome.hat(if sign < 0 { :left } else { :right })
+  bounced = come_down(sign * 2390, 42, true)
+  expect bounced.hit == Hit.lid and bounced.outcome() is none
+  expect bounced.at_rest().x == sign * 9490 and bounced.at_rest().outcome() == hat
+  expect come_down(sign * 2400, 42, true).outcome() == hat
+  expect come_down(sign * 2390, 42, false).outcome() == Outcome.drain
+}
+
+test "the lid bounces a coin into the nearer hat as a drum would, whichever way it was traveling" {
+  side = each(Side.left, Side.right)
+  speed = each(-78, 0, 30)
+  off_drum = come_down(-side.sign * 15000, speed, false)
+  for distance in 1..drain_edge {
+    coin = come_down(side.sign * distance, speed, true)
+    expect coin.hit == Hit.lid and (coin.speed, coin.rise) == (off_drum.speed, off_drum.rise)
+    expect coin.at_rest().outcome() == Outcome.hat(side)
+  }
+}
+
+test "at dead center on the lid, a moving coin carries on, and one that fell straight down is stuck" {
+  expect come_down(0, -42, true).at_rest().outcome() == Outcome.hat(:left)
+  expect come_down(0, 42, true).at_rest().outcome() == Outcome.hat(:right)
+  expect come_down(0, 0, true).outcome() == Outcome.stuck
+}
+
 expect Coin { step: concourse, x: -2400 }.outcome() == Outcome.hat(:left)
 expect Coin { step: concourse, x: 2399 }.outcome() == Outcome.drain
 expect Coin { step: concourse, x: 12800 }.outcome() == Outcome.hat(:right)

@@ -5,7 +5,7 @@
 import ./coin { gravity, lift_height }
 import ./game { Fall }
 import ./row { Thing, stamp_reach }
-import ./stairs { coin_radius, concourse, hat_edge, step_height, wall }
+import ./stairs { coin_radius, concourse, drain_edge, hat_edge, step_height, wall }
 
 // Whether a coin in this place touches a suitcase, or a shoe that's on the ground.
 spec fn touches(thing: Thing, x: Int, height: Int, after: Fall) -> Bool {
@@ -23,10 +23,12 @@ spec fn stamps_near(thing: Thing, x: Int, height: Int, before: Fall, after: Fall
     and height <= lift_height
 }
 
-// Whether a coin in this place is at a wall, a drum, or something that's now on its own step.
+// Whether a coin in this place is at a wall, a drum, the lid, or something that's now on its own
+// step.
 spec fn is_at_something(x: Int, height: Int, before: Fall, after: Fall) -> Bool {
   x.abs() + coin_radius == wall
     or (before.coin.step == concourse and height == 0 and x.abs() > hat_edge)
+    or (before.coin.step == concourse and height == 0 and x.abs() < drain_edge and before.coin.has_lid)
     or any thing in after.crowd[before.coin.step].things {
       touches(thing, x, height, after) or stamps_near(thing, x, height, before, after)
     }
