@@ -1,4 +1,4 @@
-// The bottom of the stairs: the drain, the buskers' hats, and their drums.
+// The bottom of the stairs: the drain or its lid, the buskers' hats, and their drums.
 import ../rules/side { Side }
 import ../rules/stairs { concourse, drain_edge, hat_edge, pixel, wall }
 import ./color
@@ -13,7 +13,7 @@ const crown_half_width = hat_half_width - 12
 
 pub fn hat_x(side: Side) -> Int { screen_x(side.sign * (drain_edge + hat_edge) / 2) }
 
-pub fn draw_concourse(edit picture: Picture) {
+pub fn draw_concourse(edit picture: Picture, has_lid: Bool) {
   if not picture.shows(brim - 44, brim + 60) { return }
   picture.fill(0, brim - tread_back, screen_width, 70, :stone)
   for line, y in [brim + 4, brim + 20, brim + 39] {
@@ -21,7 +21,7 @@ pub fn draw_concourse(edit picture: Picture) {
     for x in (line % 2) * 26..screen_width by 52 { picture.fill(x, y, 1, 16 + 3 * line, :dusk) }
   }
 
-  draw_drain(edit picture)
+  if has_lid { draw_lid(edit picture) } else { draw_drain(edit picture) }
   for side in Side.all {
     draw_sign(edit picture, side)
     draw_drum(edit picture, side)
@@ -42,6 +42,17 @@ fn draw_drain(edit picture: Picture) {
   for x in middle - half_width + 4..middle + half_width - 4 by 7 {
     picture.fill(x, brim - 2, 5, 26, :ink)
     picture.fill(x, brim + 24, 5, 1, :stone)
+  }
+}
+
+// The lid hides the whole grating, and its top is level with the hats' brims.
+fn draw_lid(edit picture: Picture) {
+  half_width = drain_edge / pixel
+  picture.panel(middle - half_width, brim - 6, 2 * half_width, 34, :tan)
+  picture.panel(middle - half_width, brim - 6, 2 * half_width, 12, :cream)
+  font.write(edit picture, "Lid", middle, brim + 11, :ink, size: 2)
+  for x in [middle - half_width + 3, middle + half_width - 5] {
+    for y in [brim + 8, brim + 23] { picture.fill(x, y, 2, 2, :ink) }
   }
 }
 

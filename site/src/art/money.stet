@@ -78,13 +78,13 @@ pub fn draw_takings(edit picture: Picture, game: Game) {
 }
 
 // Once it has landed, the coin slides off any brim, and sinks to its place in a hat, or out of
-// sight in the drain.
+// sight in the drain. One that's stuck on the lid stays there.
 pub fn draw_sinking(edit picture: Picture, coin: Coin, scores: Both<Int>, ticks: Int) {
   start = screen_x(coin.x)
-  (goal, depth) = if coin.outcome() is some(:hat(side)) {
-    (place_in_hat(side, scores.of(side)), hat_depth)
-  } else {
-    (start.clamp(middle - 16, middle + 16), drain_depth)
+  (goal, depth) = match coin.outcome() {
+    some(:hat(side)) => (place_in_hat(side, scores.of(side)), hat_depth)
+    some(:stuck) => (start, 0)
+    else => (start.clamp(middle - 16, middle + 16), drain_depth)
   }
 
   x = start + (goal - start).clamp(-2 * ticks, 2 * ticks)

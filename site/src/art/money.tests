@@ -17,3 +17,11 @@ test "a coin sinks out of sight in the drain" {
     expect picture.blocks.is_empty() != is_seen
   }
 }
+
+test "a coin that's stuck on the lid stays there, in full view" {
+  var stuck = Picture { scroll: layout.lowest_scroll }, whole = Picture { scroll: stuck.scroll }
+  coin = Coin { step: 10, has_lid: true }
+  draw_sinking(edit stuck, coin, Both { left: 0, right: 0 }, each(0, 15, 239))
+  draw_coin(edit whole, coin, 0, 0)
+  expect stuck == whole
+}

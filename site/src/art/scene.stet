@@ -33,7 +33,7 @@ pub fn draw(play: Play, phase: Phase, is_shrunk: Bool = false) -> Picture {
 fn draw_world(play: Play) -> Picture {
   var picture = Picture { scroll: play.scroll() }
   station.draw_stairs(edit picture)
-  draw_concourse(edit picture)
+  draw_concourse(edit picture, play.game.fall.coin.has_lid)
   throng.draw_legs(edit picture, play.game.fall, play.ticks)
   station.draw_walls(edit picture)
   play.effects.draw(edit picture)

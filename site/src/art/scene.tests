@@ -157,7 +157,7 @@ fn evidence(coin: Coin, forward: Int, step: Int) -> (Int, Int, Color)? {
       ground(step) + 15,
       if coin.x < 0 { :red } else { :blue },
     )
-    :lid => (screen_x(coin.x) + (if coin.x < 0 { 2 } else { -2 }), ground(step) + 14, :tan)
+    :lid => (screen_x(coin.x) + (if coin.x < 0 { 2 } else { -2 }), ground(step) + 26, :tan)
     :thing(thing) | :bumper(thing) | :knock(thing) => match thing.kind {
       :shoe(side) =>
         (screen_x(thing.x) - coin.away_from(thing) * 8, ground(step) - 4, color.of_side(side))
