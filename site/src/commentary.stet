@@ -23,7 +23,8 @@ pub fn remark(game: Game) -> Remark? {
     some(:drain) => Remark { headline: "Down the drain", detail: score(game) }
     some(:stuck) => Remark { headline: "Stuck on the lid", detail: score(game) }
     none if game.fall.coin.step == 0 => Remark {
-      headline: "Coin {game.coin_number()}",
+      headline: "Coin {game.coin_number()}"
+        + (if game.fall.coin.has_lid { ", lid on" } else { "" }),
       detail: stakes(game),
     }
     none => none

@@ -24,7 +24,7 @@ test "a close match, from start to finish" {
     "Right takes it! / Left 0, Right 1",
     "Coin 2 / First to 3 wins",
     "Down the drain / Left 0, Right 1",
-    "Coin 3 / First to 3 wins",
+    "Coin 3, lid on / First to 3 wins",
     "Right takes it! / Left 0, Right 2",
     "Coin 4 / Right needs one more",
     "Left takes it! / Left 1, Right 2",
@@ -33,6 +33,18 @@ test "a close match, from start to finish" {
     "Coin 6 / Next hat wins",
     "Left takes it! / Left 3, Right 2",
     "Left feet win! / Left 3, Right 2",
+  ]
+}
+
+test "in a match that nobody touches, coins go down the drain and stick on the lid by turns" {
+  var game = Game(12, :standing)
+  expect List.filled_by(6, _ => next_remark(edit game, none)) == [
+    "Down the drain / Left 0, Right 0",
+    "Coin 2, lid on / First to 3 wins",
+    "Stuck on the lid / Left 0, Right 0",
+    "Coin 3 / First to 3 wins",
+    "Down the drain / Left 0, Right 0",
+    "Coin 4, lid on / First to 3 wins",
   ]
 }
 

@@ -1,5 +1,6 @@
 import ./art/picture { screen_height }
 import ./hands { random_keys }
+import ./rules/coin { Coin }
 import ./rules/stairs { Step, concourse }
 
 const neither = Both { left: false, right: false }
@@ -209,4 +210,95 @@ test "the same crowd and the same presses give the match that they always have" 
   expect fingerprint(12, none) == 805211953
   expect fingerprint(9999, none) == 693358733
   expect fingerprint(1, :commuter) == 688327221
+}
+
+// What became of a coin. `on_lid` has where it met the lid, and how it was traveling until then.
+data Trip { cues: List<Cue> = [], on_lid: Coin? = none, lid_ms: Int = 0, landed_ms: Int = 0 }
+
+// Plays a coin until it lands, with A held from 2.1 to 2.7 seconds if `is_stamped`.
+fn play_coin(edit play: Play, is_stamped: Bool) -> Trip {
+  var controls = Controls(), trip = Trip {}
+  counted = play.game.outcomes.size
+  while play.game.fall.coin.outcome() is none {
+    expect play.game.outcomes.size == counted
+    hold(edit controls, :left, is_stamped and 2100 <= trip.landed_ms < 2700)
+    before = copy play.game.fall.coin
+    cues = play.advance(5.0, edit controls)
+    trip.landed_ms += 5
+    trip.cues.extend(cues.filter(cue => cue is :drum | :clang | :landing(_)))
+    if cues.has(:clang) {
+      trip.on_lid = Coin { ..before, x: play.game.fall.coin.x }
+      trip.lid_ms = trip.landed_ms
+    }
+  }
+
+  trip
+}
+
+fn next_coin(edit play: Play) {
+  while play.game.fall.coin.outcome() is not none { play.tick(neither) }
+}
+
+// A match at the start of coin 2, after coin 1 has gone down the drain.
+fn with_lid(seed: Seed, gait: Gait) -> Play {
+  var play = Play(seed, gait, Both { left: none, right: none })
+  expect play_coin(edit play, false).cues == [:landing(:drain)]
+  next_coin(edit play)
+  expect play.game.fall.coin.has_lid
+  play
+}
+
+fn is_about(x: Int?, expected: Int) -> Bool { x is some(at) and (at - expected).abs() <= 100 }
+
+test "a coin that's going left comes off the lid into Right's hat, and the next has no lid" {
+  var play = with_lid(2, :standing)
+  trip = play_coin(edit play, true)
+  expect trip.cues == [:clang, :landing(:hat(:right))]
+  expect trip.on_lid is some(coin) and coin.speed < 0 and is_about(coin.x, 1060)
+  expect (trip.lid_ms - 24_000).abs() <= 200 and (trip.landed_ms - 25_500).abs() <= 200
+  expect is_about(play.game.fall.coin.x, 8160)
+  next_coin(edit play)
+  expect not play.game.fall.coin.has_lid
+  _ = play_coin(edit play, false)
+  next_coin(edit play)
+  expect play.game.outcomes == [:drain, :hat(:right), :drain] and play.game.fall.coin.has_lid
+}
+
+test "in a walking crowd, a coin that's going right comes off the lid into Left's hat" {
+  var play = with_lid(96, :walking)
+  trip = play_coin(edit play, true)
+  expect trip.cues == [:clang, :landing(:hat(:left))]
+  expect trip.on_lid is some(coin) and coin.speed > 0 and is_about(coin.x, -2300)
+  expect is_about(play.game.fall.coin.x, -9400)
+}
+
+test "a coin that misses the lid comes off a drum as it always has" {
+  var play = with_lid(12, :standing)
+  expect play_coin(edit play, true).cues == [:drum, :landing(:hat(:right))]
+  expect is_about(play.game.fall.coin.x, 8640)
+}
+
+test "an untouched coin sticks on the lid, with no bounce, and counts for nobody" {
+  var play = with_lid(12, each(Gait.all))
+  expect play_coin(edit play, false).cues == [:landing(:stuck)]
+  expect play.game.outcomes == [:drain, :stuck]
+}
+
+test "the computer's matches have a lid after each drained coin, and at no other time" {
+  set_time_limit(120s)
+  gait = each(Gait.all)
+  var clangs = 0
+
+  // Robots seldom hit the lid, but they do in the last two crowds, one for each gait.
+  for seed in List.filled_by(40, i => i + 1) + [134, 221] {
+    var play = Play(seed, gait, Both { left: :commuter, right: :commuter })
+    while not play.game.is_over() {
+      play.tick(neither)
+      earlier = play.game.outcomes[..play.game.coin_number() - 1]
+      expect play.game.fall.coin.has_lid == (earlier.last() is some(:drain))
+      if play.latest_cues.has(:clang) { clangs += 1 }
+    }
+  }
+
+  expect clangs > 0
 }

@@ -211,6 +211,13 @@ fn seen_to_hit(play: Play, step: Int) -> Text {
       expect (shell[..2], shell[58..]) == if x < 208 { ("kr", "rk") } else { ("kb", "bk") }
       "drum"
     }
+    some(:lid) => {
+      expect (x - 208).abs() < 24 and y + 5 == tread
+
+      // Sparks may cross the lid's top, so its width is read from its front.
+      expect letters(picture, 184, tread + 26, 48, 1) == ["k" + "t".repeat(46) + "k"]
+      "lid"
+    }
     some(:thing(thing) | :bumper(thing)) => {
       expect shows_whole(picture, play, thing, tread)
       (name, half_width, height) = match thing.kind {
@@ -250,6 +257,19 @@ test "however two people play, the coin is seen to meet the whole of what steers
   }
 
   for name in ["wall", "drum", "shoe", "briefcase", "trolley", "stamp"] { expect seen.has(name) }
+}
+
+test "the coin is seen to meet the lid, and then lies in the hat" {
+  set_time_limit(120s)
+  (seed, gait, coins) = each((2, Gait.standing, [0, 1]), (96, Gait.walking, [1, 0]))
+  var play = Play(seed, gait, Both { left: none, right: none })
+  while play.game.coin_number() == 1 { play.tick(neither) }
+  for tick in 0..324 { play.tick(Both { left: tick >= 252, right: false }) }
+  while play.game.fall.coin.hit is not some(:lid) { play.tick(neither) }
+  expect seen_to_hit(play, 10) == "lid" and coins_in_hats(play, :playing)[..] == [0, 0]
+  while play.game.rested < 239 { play.tick(neither) }
+  expect coins_in_hats(play, :playing)[..] == coins
+  expect color_at(draw(play, :playing), 208, tread_line(play, 10) + 26) == Color.tan
 }
 
 // The line of the whole staircase that's just under the coin's gold. The coin is drawn last.

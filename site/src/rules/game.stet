@@ -125,9 +125,14 @@ pub fn Game.tick(edit self, keys: Both<Bool>) {
     @outcomes == old @outcomes
   }
 
-  // Each new coin starts as the first did, which is the start that fairness.stet proves fair.
+  // Each new coin starts as the first did, which is the start that fairness.stet proves fair. It
+  // has a lid just if the last went down the drain.
   claim if old @fall.coin.outcome() is not none and @fall.coin.outcome() is none {
-    @fall == Fall { gait: @fall.gait, crowd: crowd.gather(@seed, @outcomes.size, @fall.gait) }
+    @fall == Fall {
+      gait: @fall.gait,
+      crowd: crowd.gather(@seed, @outcomes.size, @fall.gait),
+      coin: Coin { has_lid: old @fall.coin.outcome() == Outcome.drain },
+    }
   }
 
   // Until then, the match leaves the keys and the fall alone.
@@ -158,7 +163,12 @@ pub fn Game.end_tie(edit self, side: Side) { @fall.feet.end_tie(side) }
 fn Game.rest(edit self) {
   @rested += 1
   if @rested >= rest_ticks and @winner() is none {
-    @fall = Fall { gait: @fall.gait, crowd: crowd.gather(@seed, @outcomes.size, @fall.gait) }
+    @fall = Fall {
+      gait: @fall.gait,
+      crowd: crowd.gather(@seed, @outcomes.size, @fall.gait),
+      coin: Coin { has_lid: @fall.coin.outcome() == Outcome.drain },
+    }
+
     @rested = 0
   }
 }

@@ -6,13 +6,15 @@ fn playing_alone(game: Game, side: Side) -> Both<Bool> {
   Both { left: is_held and side == :left, right: is_held and side == :right }
 }
 
-test "an untouched coin goes down the drain, and the next has a new crowd" (seed: Seed) {
+test "an untouched coin goes down the drain, and the next has a new crowd and a lid" (seed: Seed) {
   gait = each(Gait.all)
   var game = Game(seed, gait)
   while game.outcomes.is_empty() { game.tick(neither) }
   expect game.outcomes == [:drain] and game.coin_number() == 1
   for _ in 0..rest_ticks { game.tick(neither) }
-  expect game.fall == Fall { gait, crowd: crowd.gather(seed, 1, gait) } and game.coin_number() == 2
+  expect game.fall
+    == Fall { gait, crowd: crowd.gather(seed, 1, gait), coin: Coin { has_lid: true } }
+  expect game.coin_number() == 2
   expect game.score(:left) == 0 and game.score(:right) == 0
 }
 
