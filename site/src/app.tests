@@ -25,13 +25,14 @@ const tied: List<Text> = ["A tie! Press again", "A tie! Press again"]
 const dusk = TestColor { r: 58, g: 51, b: 88, a: 255 }
 const red = TestColor { r: 245, g: 72, b: 79, a: 255 }
 const blue = TestColor { r: 51, g: 189, b: 240, a: 255 }
+const tan = TestColor { r: 185, g: 121, b: 77, a: 255 }
 const gold = TestColor { r: 255, g: 210, b: 60, a: 255 }
 
-fn start_match(opponent: Str = "Friend", gait: Str = "Walking") -> BrowserTab {
+fn start_match(opponent: Str = "Friend", gait: Str = "Walking", crowd: Str = "12") -> BrowserTab {
   tab = open_tab("/")
   tab.click(opponent)
   tab.click(gait)
-  tab.type("Crowd 1–9999", "12")
+  tab.type("Crowd 1–9999", crowd)
   tab.click("Drop the coin")
   tab
 }
@@ -567,6 +568,57 @@ test "the hats show a win by three coins to one, and are empty again in the rema
   expect tab.name_of(css("canvas")).contains("standing crowd")
 }
 
+// Waits for the next thing that a screen reader is told.
+fn next_announcement(tab: BrowserTab) -> Text {
+  var said = tab.texts(css("#commentary"))[0]
+  loop {
+    // Nothing is said while the coin is among the feet, and then what's said lasts two seconds.
+    wait(if said == "" { 1s } else { 100ms })
+    now = tab.texts(css("#commentary"))[0]
+    if now != said and now != "" { return now }
+    said = now
+  }
+}
+
+// This is for when the camera is at the bottom of the stairs. The grating's edge is dusk.
+fn drain_color(tab: BrowserTab) -> TestColor { pixel(tab, 208, 244) }
+
+test "the coin after a drained one is announced with a lid, and clangs off it into a hat" {
+  set_time_limit(300s)
+  tab = start_match(gait: "Standing", crowd: "2")
+  tab.resize(568, 320)
+  tab.set_frame_rate(10)
+  expect next_announcement(tab) == "Down the drain (Left 0, Right 0)" and drain_color(tab) == dusk
+  expect next_announcement(tab) == "Coin 2, lid on (First to 3 wins)"
+  wait(2100ms)
+  tab.key_down("a")
+  wait(600ms)
+  tab.key_up("a")
+
+  // The clang is in slow motion, which halves its pitches.
+  wait(20s)
+  expect drain_color(tab) == tan and not Speaker.pitches.has(323.5)
+  expect next_announcement(tab) == "Right takes it! (Left 0, Right 1)"
+  expect Speaker.pitches.count(pitch => pitch == 323.5) == 1
+  wait(500ms)
+  expect coins_in_hats(tab) == [0, 1] and drain_color(tab) == tan
+  expect next_announcement(tab) == "Coin 3 (First to 3 wins)"
+  expect next_announcement(tab) == "Down the drain (Left 0, Right 1)" and drain_color(tab) == dusk
+  expect next_announcement(tab) == "Coin 4, lid on (First to 3 wins)"
+}
+
+test "giving up with the lid on leaves the next match's drain open" {
+  set_time_limit(300s)
+  tab = start_match()
+  tab.resize(568, 320)
+  tab.set_frame_rate(10)
+  expect next_announcement(tab) == "Down the drain (Left 0, Right 0)"
+  expect next_announcement(tab) == "Coin 2, lid on (First to 3 wins)"
+  for button in ["Pause", "Give up", "Drop the coin"] { tab.click(button) }
+  expect tab.texts(css("#commentary")) == ["Coin 1 (First to 3 wins)"]
+  expect next_announcement(tab) == "Down the drain (Left 0, Right 0)" and drain_color(tab) == dusk
+}
+
 // Whether the shadow of a shoe that's this far right of the center line is on the first step.
 fn has_shadow_at(tab: BrowserTab, place: Int) -> Bool {
   [-12, -11, 10, 11].map(x => pixel(tab, 208 + place + x, 163) == dusk)
@@ -691,10 +743,11 @@ test "a pause leaves the pads in their places, and all is in view with nothing c
   }
 }
 
-test "the guide says how long a match is, explains walking, and lists the shortcuts" {
+test "the guide says how long a match is, explains walking and the lid, and lists the shortcuts" {
   tab = open_tab("/")
   expect tab.has_text(css(".guide"), "The first to 3 coins wins")
   expect tab.has_text(css(".guide"), "walking takes both of you")
+  expect tab.has_text(css(".guide"), "The lid bounces that coin into the nearer hat")
   expect tab.texts(css(".guide dt")) == ["Pause", "Mute"]
 }
 

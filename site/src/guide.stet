@@ -38,6 +38,14 @@ pub view Guide(children: view()) {
       </p>
     </div>
     <div>
+      <h2>"The lid"</h2>
+      <p>
+        "Once a coin goes down the drain, the next is played with a lid over it. "
+        "The lid bounces that coin into the nearer hat. "
+        "A coin that nothing has touched sticks in the middle, and counts for nobody."
+      </p>
+    </div>
+    <div>
       <h2>"Fill your hat"</h2>
       <p>"The first to {coins_to_win} coins wins, and the drain counts for nobody."</p>
       children()
