@@ -3,8 +3,9 @@ import ../play { Play }
 import ../rules/game { rest_ticks }
 import ../rules/side { Both }
 import ./color
-import ./concourse { draw_concourse }
+import ./concourse { brim, draw_concourse }
 import ./effects { draw_confetti }
+import ./layout
 import ./money
 import ./picture { Picture }
 import ./signs
@@ -23,7 +24,10 @@ pub fn draw(play: Play, phase: Phase, is_shrunk: Bool = false) -> Picture {
   if phase != :title { signs.draw_scoreboard(edit picture, play.game) }
   match phase {
     :title => signs.draw_title(edit picture, is_shrunk)
-    :paused => signs.draw_pause(edit picture, play.game)
+    :paused => {
+      coin_line = layout.coin_bottom(play.game.fall.coin, play.forward) - play.scroll()
+      signs.draw_pause(edit picture, play.game, coin_line, brim - play.scroll())
+    }
     :playing | :finished => signs.draw_remark(edit picture, play.game)
   }
 

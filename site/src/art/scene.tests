@@ -522,3 +522,41 @@ test "each hat shows the coins that it has won, both before a coin lands and aft
 
   for score in [[0, 0], [2, 2], [1, 3], [3, 1]] { expect seen.has(score) }
 }
+
+// The lines that the banner covers in a pause. Its panel is the first thing after the scoreboard.
+fn pause_banner(play: Play) -> (Int, Int) {
+  var behind = draw_world(play)
+  signs.draw_scoreboard(edit behind, play.game)
+  panel = draw(play, :paused).blocks[behind.blocks.size]
+  expect panel.width > 100 and panel.height == 56
+  (panel.y, panel.y + panel.height)
+}
+
+test "a pause as the coin drops to the drain shows the banner, the coin, the hats and the drain" {
+  play = untouched_for(24_200, :walking)
+  (paused, playing) = (draw(play, :paused), draw(play, :playing))
+  (x, y) = coin_middle(play)
+  expect pause_banner(play) == (22, 78) and color_at(paused, x + 2, y) == Color.gold
+  expect letters(paused, x - 6, y - 6, 12, 12) == letters(playing, x - 6, y - 6, 12, 12)
+  expect tread_line(play, 10) == 218
+  expect letters(paused, 80, 208, 256, 56) == letters(playing, 80, 208, 256, 56)
+}
+
+test "whenever a match is paused, the banner hides neither the coin nor the hats and the drain" {
+  set_time_limit(120s)
+  gait = each(Gait.all)
+  var tops = Set<Int>()
+  for seed in 1..=3 {
+    var play = Play(seed, gait, Both { left: :tap_dancer, right: :tap_dancer })
+    while not play.game.is_over() {
+      play.tick(neither)
+      if play.ticks % 7 != 0 { continue }
+      (top, bottom) = pause_banner(play)
+      y = coin_middle(play).1
+      expect (y + 6 <= top or bottom <= y - 6) and bottom <= tread_line(play, 10) - 9
+      tops.add(top)
+    }
+  }
+
+  expect tops.has(190) and tops.has(22)
+}

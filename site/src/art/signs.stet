@@ -10,6 +10,7 @@ import ./picture { Picture, middle, screen_height, screen_width }
 import ./throng { wobble_age }
 
 const meter_width = 72
+const banner_height = 56
 
 pub fn draw_scoreboard(edit picture: Picture, game: Game) {
   picture.fill(0, 0, screen_width, 16, :ink)
@@ -51,20 +52,29 @@ pub fn draw_remark(edit picture: Picture, game: Game) {
   }
 }
 
-pub fn draw_pause(edit picture: Picture, game: Game) {
-  draw_banner(
-    edit picture,
-    Remark { headline: "Paused", detail: commentary.score(game) },
-    190,
-    :cream,
-  )
+// `coin_line` and `brim_line` are where the bottom of the coin and the hats' brims are on the
+// screen.
+pub fn draw_pause(edit picture: Picture, game: Game, coin_line: Int, brim_line: Int) {
+  remark = Remark { headline: "Paused", detail: commentary.score(game) }
+  draw_banner(edit picture, remark, pause_top(coin_line, brim_line), :cream)
+}
+
+// The banner is low on the screen, unless the coin or the hats are there. It then goes at the top,
+// or in the middle if the coin is at the top. Neither the coin nor a hat rises 16 above its line.
+fn pause_top(coin_line: Int, brim_line: Int) -> Int {
+  for top in [190, 22] {
+    is_clear_of_coin = top >= coin_line + 4 or top + banner_height <= coin_line - 16
+    if is_clear_of_coin and top + banner_height <= brim_line - 16 { return top }
+  }
+
+  106
 }
 
 fn draw_banner(edit picture: Picture, remark: Remark, top: Int, shade: Color) {
   half_width =
     max(font.width(remark.headline, size: 4), font.width(remark.detail, size: 2)) / 2 + 14
-  picture.panel(middle - half_width, top, 2 * half_width, 56, shade)
-  picture.fill(middle - half_width + 3, top + 3, 2 * half_width - 6, 50, :ink)
+  picture.panel(middle - half_width, top, 2 * half_width, banner_height, shade)
+  picture.fill(middle - half_width + 3, top + 3, 2 * half_width - 6, banner_height - 6, :ink)
   font.write(edit picture, remark.headline, middle, top + 10, shade, size: 4)
   font.write(edit picture, remark.detail, middle, top + 36, :cream, size: 2)
 }
