@@ -38,16 +38,13 @@ pub view Guide(children: view()) {
       </p>
     </div>
     <div>
-      <h2>"The lid"</h2>
-      <p>
-        "Once a coin goes down the drain, the next is played with a lid over it. "
-        "The lid bounces that coin into the nearer hat. "
-        "A coin that nothing has touched sticks in the middle, and counts for nobody."
-      </p>
-    </div>
-    <div>
       <h2>"Fill your hat"</h2>
-      <p>"The first to {coins_to_win} coins wins, and the drain counts for nobody."</p>
+      <p>
+        "The first to {coins_to_win} coins wins, and the drain counts for nobody. "
+        "Once it takes a coin, it has a lid for the next. "
+        "The lid bounces that coin into the nearer hat, unless nothing has touched it. "
+        "Then it sticks in the middle, and is nobody's."
+      </p>
       children()
     </div>
   </section>
