@@ -235,6 +235,20 @@ pub fn Coin.next(self, row: Row, feet: Feet, stamp: Stamp?) -> Coin {
     is_lifted or flown_height >= thing.kind.height() or is_leaving(result, thing)
   }
 
+  // The lid stays on or off. A coin that comes down on it comes off as from a drum, and never
+  // toward the farther hat.
+  claim result.has_lid == @has_lid
+  claim if @has_lid and @step == concourse and row.things.is_empty() and flown_height == 0 {
+    is_dead_center = result.x == 0 and @speed == 0
+    (result.hit is some(:lid)) == (result.x.abs() < drain_edge and not is_dead_center)
+  }
+
+  claim if result.hit is some(:lid) {
+    result.speed.abs() == drum_speed
+      and result.rise == drum_hop
+      and (if result.x == 0 { @speed } else { result.x }) * result.speed > 0
+  }
+
   // It leaves whatever it hits, and a shoe is a bumper just when it's pinned.
   claim match result.hit {
     some(:knock(shoe)) => is_leaving(result, shoe)

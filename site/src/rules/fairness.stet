@@ -149,6 +149,7 @@ spec fn leads_to(before: Fall, keys: Both<Bool>, after: Fall) -> Bool {
 spec fn are_traded(
   gait: Gait,
   crowd: Crowd,
+  has_lid: Bool,
   keys: [Both<Bool>],
   one: [Fall],
   other: [Fall],
@@ -156,8 +157,8 @@ spec fn are_traded(
   are_mirrored_crowds(crowd, crowd)
     and one.size == keys.size + 1
     and other.size == keys.size + 1
-    and one[0] == Fall { gait, crowd }
-    and other[0] == Fall { gait, crowd }
+    and one[0] == Fall { gait, crowd, coin: Coin { has_lid } }
+    and other[0] == Fall { gait, crowd, coin: Coin { has_lid } }
     and every i in 0..keys.size {
       leads_to(one[i], keys[i], one[i + 1]) and leads_to(other[i], keys[i].swapped(), other[i + 1])
     }
@@ -166,12 +167,13 @@ spec fn are_traded(
 pub proof fn each_crowd_is_fair(
   gait: Gait,
   crowd: Crowd,
+  has_lid: Bool,
   keys: [Both<Bool>],
   one: [Fall],
   other: [Fall],
   tick: Int,
 ) {
-  require are_traded(gait, crowd, keys, one, other) and 0 <= tick <= keys.size
+  require are_traded(gait, crowd, has_lid, keys, one, other) and 0 <= tick <= keys.size
   claim are_mirrored(one[tick], other[tick])
   claim every side: Side {
     (one[tick].coin.outcome() == Outcome.hat(side))
@@ -179,7 +181,7 @@ pub proof fn each_crowd_is_fair(
   }
 
   if tick > 0 {
-    each_crowd_is_fair(gait, crowd, keys, one, other, tick - 1)
+    each_crowd_is_fair(gait, crowd, has_lid, keys, one, other, tick - 1)
     each_tick_is_fair(one[tick - 1], other[tick - 1], keys[tick - 1])
   }
 }
@@ -200,4 +202,9 @@ pub proof fn each_tick_of_a_game_is_fair(one: Game, other: Game, keys: Both<Bool
   claim are_mirrored_games(one.after(keys), other.after(keys.swapped()))
 
   each_tick_is_fair(one.fall, other.fall, keys)
+
+  // Either both coins go down the drain or neither does, so the next two agree about the lid.
+  prove (one.fall.after(keys).coin.outcome() == Outcome.drain)
+    == (other.fall.after(keys.swapped()).coin.outcome() == Outcome.drain)
+  prove are_mirrored(one.after(keys).fall, other.after(keys.swapped()).fall)
 }

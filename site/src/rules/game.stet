@@ -42,6 +42,8 @@ pub fn Fall.tick(edit self, keys: Both<Bool>) {
   claim if old @coin.outcome() is not none { @coin.outcome() == old @coin.outcome() }
   claim if old @coin.outcome() is none { turns_only_at_something(old self, self) }
 
+  claim @coin.has_lid == old @coin.has_lid
+
   // A shoe on the ground never moves, even in the tick in which it lands.
   claim every step, row in old @crowd {
     every i, shoe in row.things {
@@ -86,6 +88,14 @@ pub type Game {
   // No hat gets more coins than it takes to win, and there's never a second winner.
   claim coins_in(@outcomes, :left) <= coins_to_win and coins_in(@outcomes, :right) <= coins_to_win
   claim coins_in(@outcomes, :left) < coins_to_win or coins_in(@outcomes, :right) < coins_to_win
+  // The lid is on just after a drained coin, so the drain never takes two running.
+  claim match @fall.coin.outcome() {
+    none => @fall.coin.has_lid == (@outcomes.last() == Outcome.drain)
+      and coins_in(@outcomes, :left) < coins_to_win
+      and coins_in(@outcomes, :right) < coins_to_win
+    some(outcome) => @outcomes.last() == outcome
+  }
+  claim every i in 1..@outcomes.size { @outcomes[i - 1] != :drain or @outcomes[i] != :drain }
 
 fn coins_in(outcomes: [Outcome], side: Side) -> Int {
   outcomes.count(outcome => outcome == :hat(side))
@@ -161,6 +171,8 @@ pub fn Game.after(self, keys: Both<Bool>) -> Game {
 pub fn Game.end_tie(edit self, side: Side) { @fall.feet.end_tie(side) }
 
 fn Game.rest(edit self) {
+  proved require @fall.coin.outcome() is not none
+
   @rested += 1
   if @rested >= rest_ticks and @winner() is none {
     @fall = Fall {

@@ -28,7 +28,10 @@ spec fn stamps_near(thing: Thing, x: Int, height: Int, before: Fall, after: Fall
 spec fn is_at_something(x: Int, height: Int, before: Fall, after: Fall) -> Bool {
   x.abs() + coin_radius == wall
     or (before.coin.step == concourse and height == 0 and x.abs() > hat_edge)
-    or (before.coin.step == concourse and height == 0 and x.abs() < drain_edge and before.coin.has_lid)
+    or (before.coin.step == concourse
+      and height == 0
+      and x.abs() < drain_edge
+      and before.coin.has_lid)
     or any thing in after.crowd[before.coin.step].things {
       touches(thing, x, height, after) or stamps_near(thing, x, height, before, after)
     }
