@@ -195,6 +195,14 @@ pub spec fn are_mirrored_games(one: Game, other: Game) -> Bool {
     and one.score(:right) == other.score(:left)
 }
 
+proof fn landing_is_fair(one: Coin, other: Coin) {
+  require are_mirrored_coins(one, other)
+  claim one.outcome() == match other.outcome() {
+    some(:hat(side)) => some(Outcome.hat(side.rival()))
+    else => other.outcome()
+  }
+}
+
 // The scoring, the rest between coins and the choice of the next crowd favor neither side.
 pub proof fn each_tick_of_a_game_is_fair(one: Game, other: Game, keys: Both<Bool>) {
   require are_mirrored_games(one, other)
@@ -203,8 +211,14 @@ pub proof fn each_tick_of_a_game_is_fair(one: Game, other: Game, keys: Both<Bool
 
   each_tick_is_fair(one.fall, other.fall, keys)
 
-  // Either both coins go down the drain or neither does, so the next two agree about the lid.
-  prove (one.fall.after(keys).coin.outcome() == Outcome.drain)
-    == (other.fall.after(keys.swapped()).coin.outcome() == Outcome.drain)
-  prove are_mirrored(one.after(keys).fall, other.after(keys.swapped()).fall)
+  // The two coins end up in mirrored places, so the scores are traded, and the next two coins agree
+  // about the lid.
+  (next, mirror) = (one.after(keys), other.after(keys.swapped()))
+  (fall, other_fall) = (one.fall.after(keys), other.fall.after(keys.swapped()))
+  landing_is_fair(one.fall.coin, other.fall.coin)
+  landing_is_fair(fall.coin, other_fall.coin)
+  prove next.score(:left) == mirror.score(:right) and next.score(:right) == mirror.score(:left)
+  prove next.rested == mirror.rested and next.outcomes.size == mirror.outcomes.size
+  prove (next.fall.coin.outcome() is none) == (mirror.fall.coin.outcome() is none)
+  prove are_mirrored(next.fall, mirror.fall)
 }
