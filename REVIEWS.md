@@ -48,3 +48,63 @@ the lid's bounce or the score.
   "Drop the coin".
 
 README.md's "Keys that a page can't have" couldn't be tried here.
+
+## 2027-01-08, a second review, of commit 65427d7
+
+The code hasn't changed since the review above, so I looked where that one didn't. I played the built page
+in headless Chromium 156, with emulated touch and no real phone. I tried Back and Forward, changing screens
+under a finger, a scrolled page, turning the phone, two tabs, blocked and damaged storage, other keyboard
+layouts, high contrast and large text.
+
+I found nothing wrong in an hour of the demonstration on a fast clock, in the game's pace on a processor
+six times slower, or in the level of a match's sound, which I measured but didn't hear. In a test that
+isn't committed, the three computer players finished all of 2,520 matches against fixed rhythms of presses.
+
+### Bugs
+
+**1. Going Back and then Forward doesn't pause the match, and leaves a held key or pad stuck.**
+
+- **Input.** Come to the game from another page, and start crowd 12 against a friend. While Left holds A,
+  press the mouse's Back button. Let go of A, and go Forward.
+- **Right answer.** The match is paused, and nothing is held, as after a visit to another tab. README.md
+  says "Leaving the window pauses, and lets go of everything", and that no finger sticks.
+- **What it did.** The match ran on at once, with no pause. Left lifted, teetered and was helpless over and
+  over, with no key down, until A was tapped again. With nothing held, it doesn't pause either.
+- It's worse on a touch screen of 844x390, with a finger on Left's pad in place of A. Neither tapping the
+  pad nor pausing and carrying on frees it, so Left can't stamp. A real phone may cancel the touch as it
+  goes Back, so try that part on one.
+
+**2. A match that's started after scrolling to the guide is played off the screen.**
+
+- **Input.** On a touch screen of 390x664, swipe up about 255 pixels to read the guide. "Drop the coin" is
+  still in view, so tap it.
+- **Right answer.** The staircase is in view when the coin drops, since the game can't be played without it.
+- **What it did.** The page stayed where it was, showing the pads and the guide, and none of the canvas. The
+  coin fell unseen until the player scrolled back.
+- The same swipe at 844x390 hides three quarters of the canvas. At 1366x768, scrolling to the end of the
+  guide and clicking "Drop the coin", or pressing Enter, hides over half.
+
+**3. A thumb that's on its pad as the match ends presses a button of the result screen.**
+
+- **Input.** On a touch screen of 768x1024, start crowd 12, "Walking", against Tap dancer, and press
+  nothing. Right's third coin lands at about 53.6 seconds. Put a finger on the middle of Left's pad 1.85
+  seconds later, while it still says "Hold to lift", and take it off after 0.3 seconds.
+- **Right answer.** "Right feet win!" stays up, with its three buttons. The finger came down on a pad, and
+  nobody has chosen a button.
+- **What it did.** The result showed for a quarter of a second, and then a rematch began with another crowd.
+  The score and "Replay crowd 12" were gone. A hold of 1.4 seconds across the match's end does it too.
+- The middle of Right's pad presses "Change players". At 390x844, a finger 20 pixels above the middle of
+  either pad starts another match.
+
+### For the owner to decide
+
+- **"Give up" takes the place of Mute in a pause, and doesn't ask.** At all nine sizes that I measured, the
+  middle of Mute becomes "Give up". So tapping Pause and then Mute, as when the phone rings, throws the match
+  away. A pause has no Mute button, so a player without keys has to carry on to reach it.
+- **Where the browser blocks sites' data, Mute brings up a notice over the game.** It says "Your changes
+  couldn't be saved on this device", and the match goes on. At 844x390 it covers the middles of Pause and
+  Mute until it's dismissed, and "Dismiss" doesn't work while a pad is held.
+- **M doesn't mute on a Russian layout,** though the keys in A's and L's places do lift.
+- **A screen reader isn't given the "Paused" banner,** or the score on it, though it's given the others.
+- **With the browser's text at 24 pixels,** the opponents' buttons don't fit a window 390 wide, and a third
+  of "Friend" is off its left edge.
