@@ -1,4 +1,6 @@
-import test_tabs { BoundingBox, BrowserTab, TestColor, becomes_true, css, open_tab, role, wait }
+import test_tabs {
+  BoundingBox, BrowserTab, TestColor, becomes_true, css, open_blank_tab, open_tab, role, wait,
+}
 import ./art/color { Color }
 import ./art/picture { screen_width }
 import ./art/pixels
@@ -34,6 +36,17 @@ fn start_match(opponent: Str = "Friend", gait: Str = "Walking", crowd: Str = "12
   tab.click(gait)
   tab.type("Crowd 1–9999", crowd)
   tab.click("Drop the coin")
+  tab
+}
+
+// The first screen on a touch screen, with crowd 12 chosen.
+fn open_touch_screen(width: Int, height: Int, opponent: Str = "Friend") -> BrowserTab {
+  tab = open_blank_tab()
+  tab.add_touch_screen()
+  tab.resize(width, height)
+  tab.visit("/")
+  tab.tap(opponent)
+  tab.type("Crowd 1–9999", "12")
   tab
 }
 
@@ -741,6 +754,74 @@ test "a pause leaves the pads in their places, and all is in view with nothing c
   for i, box in boxes {
     expect is_in_view(box, width, height) and not boxes[..i].any(other => other.overlaps(box))
   }
+}
+
+fn scrolled(tab: BrowserTab) -> F64 { -tab.bounding_box(css("main")).y }
+
+fn turn_wheel(tab: BrowserTab, pixels: F64) {
+  tab.scroll_by(css("main"), 0.0, pixels)
+  wait(100ms)
+}
+
+fn is_playing(tab: BrowserTab) -> Bool { tab.is_visible(role(:button, "Pause")) }
+
+fn is_match_in_view(tab: BrowserTab, width: Int, height: Int) -> Bool {
+  boxes = tab.bounding_boxes(css("canvas, .pad"))
+  boxes.size == 3 and boxes.all(box => is_in_view(box, width, height))
+}
+
+test "starting a match from a scrolled page brings it into view" {
+  set_time_limit(120s)
+  (width, height, pixels, way) = each(
+    (390, 664, 255.0, "tap"),
+    (844, 390, 255.0, "tap"),
+    (1366, 768, 9999.0, "click"),
+    (1366, 768, 9999.0, "enter"),
+  )
+
+  tab = if way == "tap" { open_touch_screen(width, height) } else { open_tab("/") }
+  tab.resize(width, height)
+  tab.type("Crowd 1–9999", "12")
+  tab.focus("Drop the coin")
+  turn_wheel(tab, pixels)
+  expect scrolled(tab) >= 255.0
+  match way {
+    "tap" => tab.tap("Drop the coin")
+    "click" => tab.click("Drop the coin")
+    else => tab.press("enter")
+  }
+
+  expect is_match_in_view(tab, width, height)
+  expect tab.texts(css("#commentary")) == ["Coin 1 (First to 3 wins)"]
+}
+
+test "no key or wheel scrolls a match out of view, but a pause scrolls to the guide" {
+  set_time_limit(120s)
+  tab = start_match()
+  tab.resize(1366, 768)
+  for step in ["space", "down", "pagedown", "end", "wheel"] {
+    if step == "wheel" { turn_wheel(tab, 300.0) } else { tab.press(step) }
+    wait(300ms)
+    expect is_match_in_view(tab, 1366, 768) and is_playing(tab)
+  }
+
+  tab.press("escape")
+  turn_wheel(tab, 9999.0)
+  guide = tab.bounding_box(css(".guide"))
+  expect (guide.y + guide.height - 768.0).abs() < 1.0
+  tab.press("escape")
+  expect is_match_in_view(tab, 1366, 768) and is_playing(tab)
+}
+
+test "Space and Enter press the button that has the focus, in play and in a pause" {
+  key = each("space", "enter")
+  tab = start_match()
+  tab.press_in("Mute", key)
+  expect tab.attribute("Mute", "aria-pressed") == "true"
+  tab.press_in("Pause", key)
+  expect not is_playing(tab)
+  tab.press(key)
+  expect is_playing(tab)
 }
 
 test "the guide says how long a match is, explains walking and the lid, and lists the shortcuts" {
