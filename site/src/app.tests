@@ -1,3 +1,4 @@
+import random
 import test_tabs {
   BoundingBox, BrowserTab, TestColor, becomes_true, css, open_blank_tab, open_tab, role, wait,
 }
@@ -811,6 +812,44 @@ test "no key or wheel scrolls a match out of view, but a pause scrolls to the gu
   expect (guide.y + guide.height - 768.0).abs() < 1.0
   tab.press("escape")
   expect is_match_in_view(tab, 1366, 768) and is_playing(tab)
+}
+
+test "whatever is scrolled, pressed or turned, a match that's being played is in view" {
+  set_time_limit(300s)
+  var (width, height) = each((390, 664), (1366, 768))
+  var rng = random.new(width), steps_in_play = 0
+  keys: List<Text> = ["space", "down", "pagedown", "end", "up", "home", "shift+space"]
+  tab = open_touch_screen(width, height)
+  tab.set_frame_rate(10)
+  for _ in 0..40 {
+    match ["wheel", "swipe", "key", "turn", "give up", "next", "next"][rng.below(7)] {
+      "wheel" => turn_wheel(tab, F64(rng.below(900) - 200))
+      "swipe" => {
+        (x, y) = (F64(rng.below(width)), scrolled(tab) + F64(200 + rng.below(height - 200)))
+        tab.finger_down(css("main"), x, y)
+        tab.finger_move(css("main"), x, y - 190.0)
+        tab.finger_up()
+      }
+      "key" => tab.press(keys[rng.below(keys.size)])
+      "turn" => {
+        (width, height) = (height, width)
+        tab.resize(width, height)
+      }
+      "give up" => if tab.is_visible("Give up") { tab.click("Give up") }
+      else => if tab.is_visible("Drop the coin") {
+        tab.click("Drop the coin")
+      } else {
+        tab.press("escape")
+      }
+    }
+
+    if is_playing(tab) {
+      steps_in_play += 1
+      expect is_match_in_view(tab, width, height)
+    }
+  }
+
+  expect steps_in_play >= 10
 }
 
 test "Space and Enter press the button that has the focus, in play and in a pause" {
