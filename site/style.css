@@ -26,6 +26,21 @@ main {
   color: var(--cream);
 }
 
+/* The scroll bar keeps its room in play, so that a pause moves nothing. */
+html { overflow-y: scroll }
+
+/* In play, the page is fixed to what's in view, which leaves nothing to scroll. A page can't undo
+   a pinch's zoom, so it shrinks by as much. */
+main.playing {
+  position: fixed;
+  inset: 0;
+  transform-origin: 0 0;
+  translate: var(--view-left) var(--view-top);
+  scale: calc(1 / var(--view-zoom));
+}
+
+html:has(.playing) { overscroll-behavior: none }
+
 .left { --side: var(--red) }
 .right { --side: var(--blue) }
 

@@ -11,8 +11,10 @@ import ./rules/side { Side }
 import ./session
 import ./sound
 import ./speaker { BrowserSpeaker, Speaker }
+import ./stage { Stage }
+import ./viewport { BrowserViewport, Viewport }
 
-with Speaker = BrowserSpeaker {}
+with Speaker = BrowserSpeaker {}, Viewport = BrowserViewport {}
 
 // Every tick takes the path from the controls to the rules that play.stet has claims about.
 claim never uses Game.tick except [Play.advance]
@@ -77,7 +79,7 @@ fn run(shortcut: Shortcut) {
 }
 
 view Page() {
-  <main class="dark" on.keydown={hear_key(event)} on.keyup={hear_key_up(event)}>
+  <Stage class="dark" on.keydown={hear_key(event)} on.keyup={hear_key_up(event)}>
     <h1 class="sr-only">"Left Feet, Right Feet"</h1>
     <p class="sr-only" role="status" id="commentary">{@announcement}</p>
     <div class="cabinet">
@@ -89,5 +91,5 @@ view Page() {
       }
     </div>
     <Guide><shortcuts.Sheet commands={commands}/></Guide>
-  </main>
+  </Stage>
 }

@@ -9,8 +9,9 @@ import ./art/scene
 import ./rules/side { Both, Side }
 import ./speaker { Speaker }
 import ./tunes { Note }
+import ./viewport { Viewport }
 
-with test_tabs, Speaker = FakeSpeaker {}
+with test_tabs, Speaker = FakeSpeaker {}, Viewport = FakeViewport {}
 
 type FakeSpeaker { pitches: List<F64> = [] }
 
@@ -18,6 +19,13 @@ FakeSpeaker is Speaker {
   fn wake(self) {}
 
   fn play(edit self, note: Note) { @pitches.push(note.pitch) }
+}
+
+// Zooming is left to test/zoomed.mjs.
+type FakeViewport {}
+
+FakeViewport is Viewport {
+  fn follow(self) {}
 }
 
 const ready: List<Text> = ["Hold to lift", "Hold to lift"]
@@ -688,7 +696,7 @@ test "the staircase and both pads fit on the screen together" {
   (width, height) = each((360, 640), (844, 390), (1366, 650))
   tab = start_match()
   tab.resize(width, height)
-  expect not tab.overflows_horizontally(css("html"))
+  expect not tab.overflows_horizontally(css("html, main"))
   for box in tab.bounding_boxes(css("canvas, .pad")) {
     expect box.y >= 0.0 and box.y + box.height <= F64(height) and box.width >= 100.0
   }

@@ -1,0 +1,16 @@
+// The page's outermost element. While a match is being played, it's fixed to what's in view.
+import ./session
+import ./viewport { Viewport }
+
+pub view Stage(children: view(), ...main) {
+  live is_playing = session.phase == :playing
+
+  <main
+    ...
+    class.playing={@is_playing}
+    on.mount={Viewport.follow()}
+    on.wheel={if @is_playing { event.prevent_default() }}
+  >
+    children()
+  </main>
+}
