@@ -871,6 +871,44 @@ test "Space and Enter press the button that has the focus, in play and in a paus
   expect is_playing(tab)
 }
 
+// These are a point of the window, and go by the first screenful of the page.
+fn touch(tab: BrowserTab, point: (F64, F64), finger: Int) {
+  tab.finger_down(css("main"), point.0, point.1, finger: finger)
+}
+
+fn slide(tab: BrowserTab, point: (F64, F64), finger: Int) {
+  tab.finger_move(css("main"), point.0, point.1, finger: finger)
+}
+
+fn middle(tab: BrowserTab, target: Str) -> (F64, F64) {
+  box = tab.bounding_box(target)
+  (box.x + box.width / 2.0, box.y + box.height / 2.0)
+}
+
+test "a finger that slides on Pause, on the staircase or onto a pad doesn't block the other pad" {
+  set_time_limit(120s)
+  (width, height) = each((844, 390), (390, 844), (1024, 768))
+  tab = open_touch_screen(width, height)
+  tab.set_frame_rate(20)
+  tab.tap("Drop the coin")
+  wait(2s)
+  beside_pad = (tab.bounding_box(css(".pad.right")).x - 8.0, middle(tab, css(".pad.right")).1)
+  for (start, right, down) in [
+    (middle(tab, "Pause"), 20.0, 0.0),
+    (middle(tab, css("canvas")), 0.0, -60.0),
+    (beside_pad, 40.0, 0.0),
+  ] {
+    touch(tab, start, 1)
+    slide(tab, (start.0 + right, start.1 + down), 1)
+    touch(tab, middle(tab, css(".pad.left")), 2)
+    expect advice(tab) == left_up and scrolled(tab) == 0.0
+    tab.finger_up(finger: 2)
+    expect advice(tab) == ["Stamp!", "Hold to lift"]
+    tab.cancel_touch()
+    expect advice(tab, after: 400ms) == ready
+  }
+}
+
 test "the guide says how long a match is, explains walking and the lid, and lists the shortcuts" {
   tab = open_tab("/")
   expect tab.has_text(css(".guide"), "The first to 3 coins wins")
