@@ -871,13 +871,13 @@ test "Space and Enter press the button that has the focus, in play and in a paus
   expect is_playing(tab)
 }
 
-// These are a point of the window, and go by the first screenful of the page.
+// These take a point of the window, however the page is scrolled.
 fn touch(tab: BrowserTab, point: (F64, F64), finger: Int) {
-  tab.finger_down(css("main"), point.0, point.1, finger: finger)
+  tab.finger_down(css("main"), point.0, point.1 + scrolled(tab), finger: finger)
 }
 
 fn slide(tab: BrowserTab, point: (F64, F64), finger: Int) {
-  tab.finger_move(css("main"), point.0, point.1, finger: finger)
+  tab.finger_move(css("main"), point.0, point.1 + scrolled(tab), finger: finger)
 }
 
 fn middle(tab: BrowserTab, target: Str) -> (F64, F64) {
@@ -906,6 +906,57 @@ test "a finger that slides on Pause, on the staircase or onto a pad doesn't bloc
     expect advice(tab) == ["Stamp!", "Hold to lift"]
     tab.cancel_touch()
     expect advice(tab, after: 400ms) == ready
+  }
+}
+
+test "a pad counts for just as long as it's held, whatever other fingers do off the pads" {
+  set_time_limit(300s)
+  (width, height) = each((844, 390), (390, 844))
+  var rng = random.new(width)
+  tab = open_touch_screen(width, height)
+  tab.set_frame_rate(20)
+  tab.tap("Drop the coin")
+  pads = tab.bounding_boxes(css(".pad"))
+  for _ in 0..12 {
+    (pad, lifted) = [(".pad.left", left_up), (".pad.right", right_up)][rng.below(2)]
+    var points = List<(F64, F64)>()
+    while points.size < 4 {
+      spot = BoundingBox {
+        x: F64(rng.below(width)),
+        y: F64(rng.below(height)),
+        width: 1.0,
+        height: 1.0,
+      }
+
+      if not pads.any(box => box.overlaps(spot)) { points.push((spot.x, spot.y)) }
+    }
+
+    // Finger 1 is the player's. The others may come down, and slide, in a pause or in play.
+    var steps: List<Text> = ["down 2", "slide 2"]
+    if rng.below(2) == 0 { steps += ["down 3", "slide 3"] }
+    if rng.below(2) == 0 { steps.push("up 2") }
+    carry_on = rng.below(3)
+    steps.insert(carry_on, "carry on")
+    steps.insert(carry_on + 1 + rng.below(steps.size - carry_on), "hold")
+    tab.press("escape")
+    for step in steps {
+      match step {
+        "down 2" => touch(tab, points[0], 2)
+        "slide 2" => slide(tab, points[1], 2)
+        "down 3" => touch(tab, points[2], 3)
+        "slide 3" => slide(tab, points[3], 3)
+        "up 2" => tab.finger_up(finger: 2)
+        "carry on" => tab.press("escape")
+        else => touch(tab, middle(tab, css(pad)), 1)
+      }
+    }
+
+    expect advice(tab, after: 250ms) == lifted
+    tab.finger_up()
+    expect advice(tab).find("Stamp!") == lifted.find("Let go to stamp")
+    if steps.has("down 3") or not steps.has("up 2") { tab.cancel_touch() }
+    tab.press("escape")
+    for button in ["Give up", "Drop the coin"] { tab.press_in(button, "enter") }
   }
 }
 
