@@ -39,7 +39,13 @@ main.playing {
   scale: calc(1 / var(--view-zoom));
 }
 
-html:has(.playing) { overscroll-behavior: none }
+/* Once a browser takes one finger for a swipe or a selection, it may stop reporting the others. */
+html:has(.playing) {
+  overscroll-behavior: none;
+  touch-action: none;
+  -webkit-user-select: none;
+  user-select: none;
+}
 
 .left { --side: var(--red) }
 .right { --side: var(--blue) }

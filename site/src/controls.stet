@@ -2,7 +2,7 @@
 import ./rules/side { Both, Side }
 
 // A key goes by its place on the keyboard, which Shift can't change while it's held.
-pub type Grip = key(code: Text) | pointer(id: Int)
+pub type Grip = key(code: Text) | pointer(id: Int) | touch(id: Int)
 
 const no_changes = Both<Size> { left: 0, right: 0 }
 

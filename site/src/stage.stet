@@ -1,4 +1,5 @@
-// The page's outermost element. While a match is being played, it's fixed to what's in view.
+// The page's outermost element. While a match is being played, it's fixed to what's in view, and
+// the browser is kept from taking over any finger.
 import ./session
 import ./viewport { Viewport }
 
@@ -10,6 +11,8 @@ pub view Stage(children: view(), ...main) {
     class.playing={@is_playing}
     on.mount={Viewport.follow()}
     on.wheel={if @is_playing { event.prevent_default() }}
+    on.touchmove={if @is_playing { event.prevent_default() }}
+    on.contextmenu={if @is_playing { event.prevent_default() }}
   >
     children()
   </main>
