@@ -960,6 +960,52 @@ test "a pad counts for just as long as it's held, whatever other fingers do off 
   }
 }
 
+// Against Tap dancer, if nothing is pressed, this is when the last coin has just landed.
+fn play_to_last_coin(tab: BrowserTab) {
+  tab.set_frame_rate(10)
+  wait(53s)
+  while not tab.has_text(css("#commentary"), "Right takes it! (Left 0, Right 3)") { wait(100ms) }
+}
+
+fn wait_for_result(tab: BrowserTab) {
+  while not tab.is_visible("Rematch") { wait(50ms) }
+}
+
+fn shows_result(tab: BrowserTab) -> Bool {
+  tab.texts(css("#commentary")) == ["Right feet win! (Left 0, Right 3)"]
+    and tab.texts(css("button")) == ["Rematch", "Replay crowd 12", "Change players"]
+}
+
+test "a finger that's on a pad as the match ends leaves the result up" {
+  set_time_limit(300s)
+  (pad, time) = (each(".pad.left", ".pad.right"), each(500ms, 1400ms))
+  tab = open_touch_screen(768, 1024, opponent: "Tap dancer")
+  tab.tap("Drop the coin")
+  play_to_last_coin(tab)
+  wait(1700ms)
+  touch(tab, middle(tab, css(pad)), 1)
+  wait(time)
+  expect shows_result(tab)
+  tab.finger_up()
+  wait(1s)
+  expect shows_result(tab)
+}
+
+test "a tap in the result's first half second does nothing, and a later one works" {
+  set_time_limit(120s)
+  tab = open_touch_screen(768, 1024, opponent: "Tap dancer")
+  tab.tap("Drop the coin")
+  play_to_last_coin(tab)
+  wait_for_result(tab)
+  wait(200ms)
+  tab.tap("Rematch")
+  wait(800ms)
+  expect shows_result(tab)
+  tab.tap("Replay crowd 12")
+  expect tab.name_of(css("canvas")).ends_with("crowd 12")
+  expect tab.texts(css("#commentary")) == ["Coin 1 (First to 3 wins)"]
+}
+
 test "the guide says how long a match is, explains walking and the lid, and lists the shortcuts" {
   tab = open_tab("/")
   expect tab.has_text(css(".guide"), "The first to 3 coins wins")
