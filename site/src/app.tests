@@ -1006,6 +1006,68 @@ test "a tap in the result's first half second does nothing, and a later one work
   expect tab.texts(css("#commentary")) == ["Coin 1 (First to 3 wins)"]
 }
 
+// Each button's words, and which of them are chosen.
+fn buttons(tab: BrowserTab) -> (List<Text>, List<Text>) {
+  (tab.texts(css("button")), tab.texts(css(`button[aria-pressed="true"]`)))
+}
+
+// Goes round the first screen, play and a pause, by the keyboard.
+fn go_to_screen_with(tab: BrowserTab, button: Str) {
+  while not tab.is_visible(role(:button, button)) {
+    match ["Drop the coin", "Give up"].first_where(name => tab.is_visible(name)) {
+      some(name) if button != "Pause" or name != "Give up" => tab.press_in(name, "enter")
+      else => tab.press("escape")
+    }
+  }
+}
+
+test "no button is pressed by a finger that came down before it appeared" {
+  set_time_limit(300s)
+  (earlier, later) = each(("Pause", "Give up"), ("Give up", "Pause"), ("Give up", "Drop the coin"))
+  tab = open_touch_screen(390, 844)
+  tab.set_frame_rate(10)
+  go_to_screen_with(tab, later)
+  for box in tab.bounding_boxes(css("button")) {
+    go_to_screen_with(tab, earlier)
+    touch(tab, (box.x + box.width / 2.0, box.y + box.height / 2.0), 1)
+    go_to_screen_with(tab, later)
+    before = buttons(tab)
+    tab.finger_up()
+    expect buttons(tab) == before
+  }
+}
+
+test "the result takes no touch or click that begins in its first half second, but takes keys" {
+  set_time_limit(300s)
+  tab = open_touch_screen(844, 390, opponent: "Tap dancer")
+  tab.tap("Drop the coin")
+  play_to_last_coin(tab)
+  wait_for_result(tab)
+  for button in ["Rematch", "Replay crowd 12", "Change players"] {
+    tab.tap(button)
+    tab.click(button)
+    expect shows_result(tab) and tab.is_focused("Rematch")
+  }
+
+  if each(true, false) {
+    // These begin just inside the half second, and end well after it.
+    wait(400ms)
+    touch(tab, middle(tab, "Rematch"), 1)
+    tab.hover("Change players")
+    tab.pointer_down()
+    wait(300ms)
+    tab.pointer_up()
+    tab.click(css("canvas"))
+    tab.finger_up()
+    expect shows_result(tab)
+    tab.click("Rematch")
+  } else {
+    tab.press("enter")
+  }
+
+  expect tab.texts(css("#commentary")) == ["Coin 1 (First to 3 wins)"]
+}
+
 test "the guide says how long a match is, explains walking and the lid, and lists the shortcuts" {
   tab = open_tab("/")
   expect tab.has_text(css(".guide"), "The first to 3 coins wins")
