@@ -522,6 +522,7 @@ test "the computer beats someone who does nothing, and a replay starts from nil"
   expect tab.texts(css("#commentary")) == ["Right feet win! (Left 0, Right 3)"]
   tab.press("escape")
   (button, is_same_crowd) = each(("Replay crowd 12", true), ("Rematch", false))
+  wait(500ms)
   tab.click(button)
   expect tab.name_of(css("canvas")).ends_with("crowd 12") == is_same_crowd
   expect advice(tab) == ["Hold to lift", "The computer"]
@@ -550,6 +551,7 @@ test "Rematch, Replay and Change players keep the choice of walking or standing"
   tab.set_frame_rate(10)
   for button in ["Rematch", "Replay", "Change players"] {
     expect becomes_true(200s, () => tab.is_visible("Rematch"))
+    wait(500ms)
     tab.click(css("button", showing: button))
     expect tab.name_of(css("canvas")).contains("{gait.lower_ascii()} crowd")
   }
@@ -584,6 +586,7 @@ test "the hats show a win by three coins to one, and are empty again in the rema
   expect becomes_true(10s, () => tab.is_visible("Rematch"))
   expect tab.texts(css("#commentary")) == ["Right feet win! (Left 1, Right 3)"]
   expect coins_in_hats(tab) == [1, 3]
+  wait(500ms)
   tab.click("Rematch")
   wait(23s)
   expect pixel(tab, 82, 217) == red and coins_in_hats(tab) == [0, 0]

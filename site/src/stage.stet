@@ -1,6 +1,8 @@
 // The page's outermost element. While a match is being played, it's fixed to what's in view, and
 // the browser is kept from taking over any finger.
+import browser
 import ./session
+import ./strays
 import ./viewport { Viewport }
 
 pub view Stage(children: view(), ...main) {
@@ -9,7 +11,10 @@ pub view Stage(children: view(), ...main) {
   <main
     ...
     class.playing={@is_playing}
-    on.mount={Viewport.follow()}
+    on.mount={
+      Viewport.follow()
+      strays.keep_from_buttons(element)
+    }
     on.wheel={if @is_playing { event.prevent_default() }}
     on.touchmove={if @is_playing { event.prevent_default() }}
     on.contextmenu={if @is_playing { event.prevent_default() }}
