@@ -23,10 +23,29 @@ async function go(tab, step, path) {
   await tab.until(`location.pathname === "${path}" && !document.hidden`);
 }
 
+function setHidden(tab, isHidden) {
+  return tab.run(`
+    Object.defineProperties(document, {
+      hidden: { value: ${isHidden}, configurable: true },
+      visibilityState: { value: "${isHidden ? "hidden" : "visible"}", configurable: true },
+    });
+    document.dispatchEvent(new Event("visibilitychange", { bubbles: true }));
+  `);
+}
+
 const ways = {
   "Back and Forward": {
     leave: (tab) => go(tab, "history.back()", "/other.html"),
     comeBack: (tab) => go(tab, "history.forward()", "/"),
+  },
+  "Another address, and Back": {
+    leave: (tab) => go(tab, `location.assign("/other.html")`, "/other.html"),
+    comeBack: (tab) => go(tab, "history.back()", "/"),
+  },
+  // A phone that goes to another app may hide the page without a blur, which Chromium can't act out.
+  "Hidden": {
+    leave: (tab) => setHidden(tab, true),
+    comeBack: (tab) => setHidden(tab, false),
   },
 };
 
