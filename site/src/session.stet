@@ -108,10 +108,11 @@ pub fn advance(ms: F64) {
   if @phase == :playing { go_to(:finished) }
 }
 
-// A key that's let go in another window is never reported.
+// A key or a finger that's let go while the player is away is never reported. Going to another page
+// or another app doesn't always blur the window.
 task pause_when_away {
   loop {
-    await Window.wait_for(["blur"])
+    await Window.wait_for(["blur", "pagehide", "visibilitychange"])
     @held = Controls()
     pause()
   }
