@@ -1071,6 +1071,53 @@ test "the result takes no touch or click that begins in its first half second, b
   expect tab.texts(css("#commentary")) == ["Coin 1 (First to 3 wins)"]
 }
 
+fn is_inside(inner: BoundingBox, outer: BoundingBox) -> Bool {
+  0.0 <= inner.x - outer.x <= outer.width - inner.width
+    and 0.0 <= inner.y - outer.y <= outer.height - inner.height
+}
+
+// The picture keeps its shape inside the canvas's box.
+fn staircase_width(tab: BrowserTab) -> F64 {
+  box = tab.bounding_box(css("canvas"))
+  min(box.width, box.height * 416.0 / 264.0)
+}
+
+fn has_room_to_play(tab: BrowserTab, width: Int, height: Int) -> Bool {
+  is_match_in_view(tab, width, height)
+    and staircase_width(tab) >= 210.0
+    and not tab.overflows_horizontally(css(".pad"))
+    and Side.all.all(side => {
+      pad = tab.bounding_box(css(".pad.{side.name}"))
+      min(pad.width, pad.height) >= 44.0
+        and tab.bounding_boxes(css(".pad.{side.name} *")).all(part => is_inside(part, pad))
+    })
+}
+
+fn has_buttons_in_view(tab: BrowserTab, width: Int, height: Int) -> Bool {
+  boxes = tab.bounding_boxes(css("canvas, .pad, button, input"))
+  for i, box in boxes {
+    if not is_in_view(box, width, height) or boxes[..i].any(other => other.overlaps(box)) {
+      return false
+    }
+  }
+
+  true
+}
+
+test "a small, squarish window has room for the staircase, the pads and the buttons" {
+  set_time_limit(120s)
+  tab = start_match()
+  for key in ["a", "l"] { tab.key_down(key) }
+  expect advice(tab) == tied
+  for (width, height) in [(320, 320), (360, 340), (360, 360), (360, 380), (412, 430)] {
+    tab.resize(width, height)
+    for button in ["Pause", "Carry on"] {
+      expect has_room_to_play(tab, width, height) and has_buttons_in_view(tab, width, height)
+      tab.click(button)
+    }
+  }
+}
+
 test "the guide says how long a match is, explains walking and the lid, and lists the shortcuts" {
   tab = open_tab("/")
   expect tab.has_text(css(".guide"), "The first to 3 coins wins")
