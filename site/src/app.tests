@@ -1118,6 +1118,54 @@ test "a small, squarish window has room for the staircase, the pads and the butt
   }
 }
 
+// These are around the sizes where a layout runs out of room, with some more drawn at random.
+fn window_sizes() -> List<(Int, Int)> {
+  var rng = random.new(1), sizes = List<(Int, Int)>()
+  for width in [320, 321, 400, 481, 540, 541] {
+    for height in [320, 400, 480, 481] { sizes.push((width, height)) }
+  }
+
+  for most in [250, 1200] {
+    for _ in 0..8 { sizes.push((320 + rng.below(most), 320 + rng.below(most))) }
+  }
+
+  sizes
+}
+
+test "any window from 320x320 up has room to play, whatever the pads say" {
+  set_time_limit(300s)
+  (opponent, keys, time, words) =
+    each(("Friend", "a l", 200ms, "A tie! Press again"), ("Commuter", "a", 1400ms, "Helpless!"))
+
+  tab = start_match(opponent: opponent)
+  for key in keys.split(' ') { tab.key_down(key) }
+  expect advice(tab, after: time)[0] == words
+  if opponent == "Friend" { tab.press("escape") }
+  cramped = window_sizes().filter(((width, height)) => {
+    tab.resize(width, height)
+    not (has_room_to_play(tab, width, height) and has_buttons_in_view(tab, width, height))
+  })
+
+  expect cramped == [] and tab.texts(css(".advice"))[0] == words
+}
+
+test "any window from 320x320 up shows all the buttons of the first and result screens" {
+  set_time_limit(300s)
+  tab = open_touch_screen(320, 320, opponent: "Tap dancer")
+  if each(false, true) {
+    tab.tap("Drop the coin")
+    play_to_last_coin(tab)
+    wait_for_result(tab)
+  }
+
+  cramped = window_sizes().filter(((width, height)) => {
+    tab.resize(width, height)
+    not has_buttons_in_view(tab, width, height)
+  })
+
+  expect cramped == []
+}
+
 test "the guide says how long a match is, explains walking and the lid, and lists the shortcuts" {
   tab = open_tab("/")
   expect tab.has_text(css(".guide"), "The first to 3 coins wins")
