@@ -174,8 +174,8 @@ canvas {
 .guide dt { color: var(--cream) }
 .guide kbd kbd { border: 0; background: var(--dusk); color: var(--cream) }
 
-/* On an upright phone, the pads take the room under the canvas. */
-@media (orientation: portrait) {
+/* On an upright phone, or in a small and squarish window, the pads take the room under the canvas. */
+@media (orientation: portrait), (height <= 480px) and (width <= 540px) and (aspect-ratio <= 540 / 320) {
   :root { --deck-height: 17rem }
 
   .deck { align-content: center; padding: 0.625rem }
@@ -189,8 +189,23 @@ canvas {
   .advice { display: block; min-height: 2lh; font-size: 0.8rem }
 }
 
+/* In that small window, the deck is as wide as the window, and no taller than a pad needs. */
+@media (height <= 480px) and (width <= 540px) and (aspect-ratio <= 540 / 320) {
+  :root { --deck-height: 7.5rem }
+
+  .cabinet { align-items: center; width: 100% }
+  .cabinet:has(.pads) { height: 100svh }
+  canvas { width: min(100%, (100svh - var(--deck-height)) * 416 / 264) }
+  .deck { width: 100%; padding: 0.25rem }
+  .pads { flex-grow: 1 }
+  .deck .tools button { height: 3rem }
+  .pad { gap: 0.25rem }
+  .pad kbd { width: 2rem; height: 2rem; font-size: 1.1rem }
+  .pad strong { font-size: 0.875rem }
+}
+
 /* On a phone that's on its side, there's a pad under each thumb. */
-@media (orientation: landscape) and (max-height: 480px) {
+@media (height <= 480px) and ((width > 540px) or (aspect-ratio > 540 / 320)) {
   :root { --deck-height: 4.75rem }
 
   .cabinet { position: relative; align-items: center; width: 100% }
