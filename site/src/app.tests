@@ -1166,6 +1166,26 @@ test "any window from 320x320 up shows all the buttons of the first and result s
   expect cramped == []
 }
 
+fn whole_pixels(box: BoundingBox) -> List<F64> {
+  [box.x, box.y, box.width, box.height].map(length => length.floor())
+}
+
+test "a laptop, an upright phone and a phone on its side each keep their own layout" {
+  set_time_limit(120s)
+  tab = open_touch_screen(1280, 800)
+  tab.tap("Drop the coin")
+  for (width, height, canvas, pad) in [
+    (1280, 800, [88.0, 0.0, 1103.0, 699.0], [88.0, 709.0, 493.0, 80.0]),
+    (390, 844, [0.0, 0.0, 390.0, 247.0], [10.0, 257.0, 147.0, 252.0]),
+    (844, 390, [152.0, 0.0, 538.0, 341.0], [6.0, 6.0, 122.0, 377.0]),
+    (568, 320, [90.0, 0.0, 386.0, 245.0], [6.0, 6.0, 82.0, 281.0]),
+  ] {
+    tab.resize(width, height)
+    expect whole_pixels(tab.bounding_box(css("canvas"))) == canvas
+    expect whole_pixels(tab.bounding_box(css(".pad.left"))) == pad
+  }
+}
+
 test "the guide says how long a match is, explains walking and the lid, and lists the shortcuts" {
   tab = open_tab("/")
   expect tab.has_text(css(".guide"), "The first to 3 coins wins")
