@@ -6,32 +6,15 @@ import ./art/color { Color }
 import ./art/picture { screen_width }
 import ./art/pixels
 import ./art/scene
+import ./page_tests/devices { FakeSpeaker, FakeViewport }
+import ./page_tests/playing {
+  advice, is_playing, left_up, open_touch_screen, ready, right_up, start_match, tied,
+}
 import ./rules/side { Both, Side }
 import ./speaker { Speaker }
-import ./tunes { Note }
 import ./viewport { Viewport }
 
 with test_tabs, Speaker = FakeSpeaker {}, Viewport = FakeViewport {}
-
-type FakeSpeaker { pitches: List<F64> = [] }
-
-FakeSpeaker is Speaker {
-  fn wake(self) {}
-
-  fn play(edit self, note: Note) { @pitches.push(note.pitch) }
-}
-
-// Zooming is left to test/zoomed.mjs.
-type FakeViewport {}
-
-FakeViewport is Viewport {
-  fn follow(self) {}
-}
-
-const ready: List<Text> = ["Hold to lift", "Hold to lift"]
-const left_up: List<Text> = ["Let go to stamp", "Pinned"]
-const right_up: List<Text> = ["Pinned", "Let go to stamp"]
-const tied: List<Text> = ["A tie! Press again", "A tie! Press again"]
 
 const dusk = TestColor { r: 58, g: 51, b: 88, a: 255 }
 const red = TestColor { r: 245, g: 72, b: 79, a: 255 }
@@ -39,47 +22,9 @@ const blue = TestColor { r: 51, g: 189, b: 240, a: 255 }
 const tan = TestColor { r: 185, g: 121, b: 77, a: 255 }
 const gold = TestColor { r: 255, g: 210, b: 60, a: 255 }
 
-fn start_match(opponent: Str = "Friend", gait: Str = "Walking", crowd: Str = "12") -> BrowserTab {
-  tab = open_tab("/")
-  tab.click(opponent)
-  tab.click(gait)
-  tab.type("Crowd 1–9999", crowd)
-  tab.click("Drop the coin")
-  tab
-}
-
-// The first screen on a touch screen, with crowd 12 chosen.
-fn open_touch_screen(width: Int, height: Int, opponent: Str = "Friend") -> BrowserTab {
-  tab = open_blank_tab()
-  tab.add_touch_screen()
-  tab.resize(width, height)
-  tab.visit("/")
-  tab.tap(opponent)
-  tab.type("Crowd 1–9999", "12")
-  tab
-}
-
-// What the two pads say, a moment from now.
-fn advice(tab: BrowserTab, after: Duration = 150ms) -> List<Text> {
-  wait(after)
-  tab.texts(css(".advice"))
-}
-
 fn pixel(tab: BrowserTab, x: Int, y: Int) -> TestColor {
   scale = tab.bounding_box(css("canvas")).width / F64(screen_width)
   tab.color_at(css("canvas"), (F64(x) + 0.5) * scale, (F64(y) + 0.5) * scale)
-}
-
-test "each key lifts its own side and pins the other, until it's let go" {
-  (key, lifted) = each(("a", left_up), ("left", left_up), ("l", right_up), ("right", right_up))
-  tab = start_match()
-  expect advice(tab) == ready
-  tab.key_down(key)
-  expect advice(tab) == lifted
-  tab.key_repeat(key)
-  tab.key_up(key)
-  expect advice(tab).has("Stamp!")
-  expect advice(tab, after: 400ms) == ready
 }
 
 test "the canvas shows the coin, and a left shoe leaving the first step" {
@@ -115,123 +60,12 @@ test "the canvas has the picture that the other tests read, in all eight colors"
   }
 }
 
-test "holding too long leaves you helpless, and your rival free" {
-  tab = start_match()
-  tab.key_down("a")
-  expect advice(tab, after: 1100ms) == left_up
-  expect advice(tab, after: 300ms) == ["Helpless!", "Hold to lift"]
-  tab.key_down("l")
-  expect advice(tab) == ["Helpless!", "Let go to stamp"]
-}
-
-test "either player, by holding while pinned, goes up when the rival comes down" {
-  (first, second, lifted) = each(("a", "l", right_up), ("l", "a", left_up))
-  tab = start_match()
-  for key in [first, second] {
-    tab.key_down(key)
-    wait(200ms)
-  }
-
-  tab.key_up(first)
-  expect advice(tab) == lifted
-}
-
-test "pressing together lifts nobody, in either order" {
-  tab = start_match()
-  for key in each(["a", "l"], ["l", "a"]) { tab.key_down(key) }
-  expect advice(tab) == tied
-}
-
-test "a key lifts and stamps while the rival leans on Ctrl or Alt" {
-  (modifier, key, lifted) = each(("ctrl", "l", right_up), ("alt", "left", left_up))
-  tab = start_match()
-  tab.key_down(modifier)
-  tab.key_down(key)
-  expect advice(tab) == lifted
-  tab.key_up(key)
-  expect advice(tab).find("Stamp!") == lifted.find("Let go to stamp")
-}
-
-test "Ctrl or Alt between two presses doesn't stop them from tying" {
-  tab = start_match()
-  for key in each(["a", "ctrl", "l"], ["l", "alt", "a"]) { tab.key_down(key) }
-  expect advice(tab) == tied
-}
-
-test "each key counts under any modifier, in play or in a pause, and no modifier lets go of it" {
-  set_time_limit(120s)
-  (key, lifted) = each(("a", left_up), ("left", left_up), ("l", right_up), ("right", right_up))
-  modifiers: List<Text> = each(["ctrl"], ["alt"], ["meta"], ["ctrl", "alt", "meta", "shift"])
-  is_paused = each(false, true)
-  tab = start_match()
-  if is_paused { tab.press("escape") }
-  for modifier in modifiers { tab.key_down(modifier) }
-  tab.key_down(key)
-  tab.key_repeat(key)
-  for modifier in modifiers { tab.key_up(modifier) }
-  if is_paused { tab.press("escape") }
-  expect advice(tab, after: 200ms) == lifted
-}
-
-test "with a modifier, M and Escape aren't the game's" {
-  tab = start_match()
-  tab.key_down(each("ctrl", "alt", "meta"))
-  tab.press("m")
-  tab.press("escape")
-  expect tab.attribute("Mute", "aria-pressed") == "false" and tab.is_visible(role(:button, "Pause"))
-}
-
 test "after a tie, the canvas shows both of a commuter's shoes on the step" {
   tab = start_match()
   tab.key_down("a")
   tab.key_down("l")
   expect advice(tab, after: 500ms) == tied
   expect pixel(tab, 237, 158) == red and pixel(tab, 257, 158) == blue
-}
-
-test "in slow motion too, pressing together lifts nobody, and either player can then lift" {
-  set_time_limit(120s)
-  (first, second, pad) = each(("a", "l", 1), ("l", "a", 0))
-  tab = start_match()
-  tab.set_frame_rate(10)
-
-  // An untouched coin reaches the slow steps after 11 seconds.
-  wait(12s)
-  tab.key_down(first)
-  tab.key_down(second)
-  expect advice(tab, after: 1s) == tied
-  tab.key_up(second)
-  wait(200ms)
-  tab.key_down(second)
-
-  // At full speed, a lift this long would have ended in a teeter.
-  said = advice(tab, after: 2s)
-  expect said[pad] == "Let go to stamp" and said[1 - pad] == "A tie! Press again"
-}
-
-test "in slow motion, a tap stamps even though the key is soon pressed again" {
-  set_time_limit(120s)
-  tab = start_match()
-  tab.set_frame_rate(10)
-  wait(12s)
-  tab.key_down("a")
-  wait(60ms)
-  tab.key_up("a")
-  wait(180ms)
-  tab.key_down("a")
-  expect advice(tab, after: 300ms) == ["Stamp!", "Hold to lift"]
-}
-
-test "letting go and pressing again within a frame ends a tie, and stamps" {
-  tab = start_match()
-  tab.key_down("a")
-  tab.key_down("l")
-  expect advice(tab) == tied
-  for said in ["Let go to stamp", "Stamp!"] {
-    tab.key_up("a")
-    tab.key_down("a")
-    expect advice(tab)[0] == said
-  }
 }
 
 test "a finger ties with a key, and with another finger" {
@@ -775,8 +609,6 @@ fn turn_wheel(tab: BrowserTab, pixels: F64) {
   wait(100ms)
 }
 
-fn is_playing(tab: BrowserTab) -> Bool { tab.is_visible(role(:button, "Pause")) }
-
 fn is_match_in_view(tab: BrowserTab, width: Int, height: Int) -> Bool {
   boxes = tab.bounding_boxes(css("canvas, .pad"))
   boxes.size == 3 and boxes.all(box => is_in_view(box, width, height))
@@ -861,17 +693,6 @@ test "whatever is scrolled, pressed or turned, a match that's being played is in
   }
 
   expect steps_in_play >= 10
-}
-
-test "Space and Enter press the button that has the focus, in play and in a pause" {
-  key = each("space", "enter")
-  tab = start_match()
-  tab.press_in("Mute", key)
-  expect tab.attribute("Mute", "aria-pressed") == "true"
-  tab.press_in("Pause", key)
-  expect not is_playing(tab)
-  tab.press(key)
-  expect is_playing(tab)
 }
 
 // These take a point of the window, however the page is scrolled.
