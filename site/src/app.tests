@@ -1,7 +1,5 @@
 import random
-import test_tabs {
-  BoundingBox, BrowserTab, TestColor, becomes_true, css, open_blank_tab, open_tab, role, wait,
-}
+import test_tabs { BoundingBox, BrowserTab, TestColor, css, open_tab, role, wait }
 import ./art/color { Color }
 import ./art/picture { screen_width }
 import ./art/pixels
@@ -10,6 +8,7 @@ import ./page_tests/devices { FakeSpeaker, FakeViewport }
 import ./page_tests/playing {
   advice, is_playing, left_up, open_touch_screen, ready, right_up, start_match, tied,
 }
+import ./page_tests/results { click_on_result, play_to_last_coin, wait_for_result }
 import ./rules/side { Both, Side }
 import ./speaker { Speaker }
 import ./viewport { Viewport }
@@ -139,70 +138,6 @@ test "a finger that slides off Give up doesn't give up" {
   expect tab.is_visible("Carry on")
 }
 
-test "a match needs a crowd from 1 to 9999" {
-  tab = open_tab("/")
-  tab.type("Crowd 1–9999", each("", "0", "10000", "all"))
-  expect tab.is_disabled("Drop the coin")
-  tab.type("Crowd 1–9999", "9999")
-  tab.press("enter")
-  expect advice(tab) == ready
-}
-
-test "the computer's feet ignore the keyboard, and giving up keeps the choices" {
-  tab = start_match(opponent: "Tourist")
-  expect tab.texts(css(".pad strong")) == ["Left feet", "Tourist"]
-  tab.key_down("l")
-  expect advice(tab) == ["Hold to lift", "The computer"]
-  tab.click("Pause")
-  tab.click("Give up")
-  expect tab.value("Crowd 1–9999") == "12" and tab.attribute("Tourist", "aria-pressed") == "true"
-}
-
-test "the computer beats someone who does nothing, and a replay starts from nil" {
-  set_time_limit(120s)
-  tab = start_match(opponent: "Tap dancer")
-  tab.set_frame_rate(10)
-  expect becomes_true(90s, () => tab.is_visible("Rematch"))
-  expect tab.texts(css("#commentary")) == ["Right feet win! (Left 0, Right 3)"]
-  tab.press("escape")
-  (button, is_same_crowd) = each(("Replay crowd 12", true), ("Rematch", false))
-  wait(500ms)
-  tab.click(button)
-  expect tab.name_of(css("canvas")).ends_with("crowd 12") == is_same_crowd
-  expect advice(tab) == ["Hold to lift", "The computer"]
-  expect tab.texts(css("#commentary")) == ["Coin 1 (First to 3 wins)"]
-}
-
-// Checks that this is the one gait that's chosen, and that the canvas has such a crowd.
-fn expect_chosen(tab: BrowserTab, gait: Str) {
-  expect tab.texts(css(`[aria-label="The crowd"] [aria-pressed="true"]`)) == [gait]
-  expect tab.name_of(css("canvas")).contains("{gait.lower_ascii()} crowd")
-}
-
-test "Walking is chosen at first, and the demonstration follows the choice" {
-  tab = open_tab("/")
-  expect_chosen(tab, "Walking")
-  for gait in ["Standing", "Walking"] {
-    tab.click(gait)
-    expect_chosen(tab, gait)
-  }
-}
-
-test "Rematch, Replay and Change players keep the choice of walking or standing" {
-  set_time_limit(120s)
-  gait = each("Walking", "Standing")
-  tab = start_match(opponent: "Tap dancer", gait: gait)
-  tab.set_frame_rate(10)
-  for button in ["Rematch", "Replay", "Change players"] {
-    expect becomes_true(200s, () => tab.is_visible("Rematch"))
-    wait(500ms)
-    tab.click(css("button", showing: button))
-    expect tab.name_of(css("canvas")).contains("{gait.lower_ascii()} crowd")
-  }
-
-  expect_chosen(tab, gait)
-}
-
 // Counts the places in each hat that show gold, once the camera is at the bottom of the stairs.
 fn coins_in_hats(tab: BrowserTab) -> List<Int> {
   // Confetti may cover a part of a coin.
@@ -227,11 +162,10 @@ test "the hats show a win by three coins to one, and are empty again in the rema
     wait(20s)
   }
 
-  expect becomes_true(10s, () => tab.is_visible("Rematch"))
+  wait_for_result(tab)
   expect tab.texts(css("#commentary")) == ["Right feet win! (Left 1, Right 3)"]
   expect coins_in_hats(tab) == [1, 3]
-  wait(500ms)
-  tab.click("Rematch")
+  click_on_result(tab, "Rematch")
   wait(23s)
   expect pixel(tab, 82, 217) == red and coins_in_hats(tab) == [0, 0]
   expect tab.name_of(css("canvas")).contains("standing crowd")
@@ -592,17 +526,6 @@ test "a pad counts for just as long as it's held, whatever other fingers do off 
     tab.press("escape")
     for button in ["Give up", "Drop the coin"] { tab.press_in(button, "enter") }
   }
-}
-
-// Against Tap dancer, if nothing is pressed, this is when the last coin has just landed.
-fn play_to_last_coin(tab: BrowserTab) {
-  tab.set_frame_rate(10)
-  wait(53s)
-  while not tab.has_text(css("#commentary"), "Right takes it! (Left 0, Right 3)") { wait(100ms) }
-}
-
-fn wait_for_result(tab: BrowserTab) {
-  while not tab.is_visible("Rematch") { wait(50ms) }
 }
 
 fn shows_result(tab: BrowserTab) -> Bool {

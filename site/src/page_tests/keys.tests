@@ -1,5 +1,5 @@
 // The keyboard: lifting, stamping and ties, and the keys that the game leaves to the browser.
-import test_tabs { css, open_tab, role, wait }
+import test_tabs { role, wait }
 import ../speaker { Speaker }
 import ../viewport { Viewport }
 import ./devices { FakeSpeaker, FakeViewport }

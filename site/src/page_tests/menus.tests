@@ -1,0 +1,71 @@
+// The choices on the first screen and the result, and what they start.
+import test_tabs { BrowserTab, css, open_tab }
+import ../speaker { Speaker }
+import ../viewport { Viewport }
+import ./devices { FakeSpeaker, FakeViewport }
+import ./playing { advice, ready, start_match }
+import ./results { click_on_result, wait_for_result }
+
+with test_tabs, Speaker = FakeSpeaker {}, Viewport = FakeViewport {}
+
+// Checks that this is the one gait that's chosen, and that the canvas has such a crowd.
+fn expect_chosen(tab: BrowserTab, gait: Str) {
+  expect tab.texts(css(`[aria-label="The crowd"] [aria-pressed="true"]`)) == [gait]
+  expect tab.name_of(css("canvas")).contains("{gait.lower_ascii()} crowd")
+}
+
+test "a match needs a crowd from 1 to 9999" {
+  tab = open_tab("/")
+  tab.type("Crowd 1–9999", each("", "0", "10000", "all"))
+  expect tab.is_disabled("Drop the coin")
+  tab.type("Crowd 1–9999", "9999")
+  tab.press("enter")
+  expect advice(tab) == ready
+}
+
+test "Walking is chosen at first, and the demonstration follows the choice" {
+  tab = open_tab("/")
+  expect_chosen(tab, "Walking")
+  for gait in ["Standing", "Walking"] {
+    tab.click(gait)
+    expect_chosen(tab, gait)
+  }
+}
+
+test "the computer's feet ignore the keyboard, and giving up keeps the choices" {
+  tab = start_match(opponent: "Tourist")
+  expect tab.texts(css(".pad strong")) == ["Left feet", "Tourist"]
+  tab.key_down("l")
+  expect advice(tab) == ["Hold to lift", "The computer"]
+  tab.click("Pause")
+  tab.click("Give up")
+  expect tab.value("Crowd 1–9999") == "12" and tab.attribute("Tourist", "aria-pressed") == "true"
+}
+
+test "the computer beats someone who does nothing, and a replay starts from nil" {
+  set_time_limit(120s)
+  tab = start_match(opponent: "Tap dancer")
+  tab.set_frame_rate(10)
+  wait_for_result(tab, at_most: 90s)
+  expect tab.texts(css("#commentary")) == ["Right feet win! (Left 0, Right 3)"]
+  tab.press("escape")
+  (button, is_same_crowd) = each(("Replay crowd 12", true), ("Rematch", false))
+  click_on_result(tab, button)
+  expect tab.name_of(css("canvas")).ends_with("crowd 12") == is_same_crowd
+  expect advice(tab) == ["Hold to lift", "The computer"]
+  expect tab.texts(css("#commentary")) == ["Coin 1 (First to 3 wins)"]
+}
+
+test "Rematch, Replay and Change players keep the choice of walking or standing" {
+  set_time_limit(120s)
+  gait = each("Walking", "Standing")
+  tab = start_match(opponent: "Tap dancer", gait: gait)
+  tab.set_frame_rate(10)
+  for button in ["Rematch", "Replay", "Change players"] {
+    wait_for_result(tab, at_most: 200s)
+    click_on_result(tab, css("button", showing: button))
+    expect tab.name_of(css("canvas")).contains("{gait.lower_ascii()} crowd")
+  }
+
+  expect_chosen(tab, gait)
+}
