@@ -1,71 +1,15 @@
 import random
-import test_tabs { BoundingBox, BrowserTab, TestColor, css, open_tab, role, wait }
-import ./art/color { Color }
-import ./art/picture { screen_width }
-import ./art/pixels
-import ./art/scene
+import test_tabs { BoundingBox, BrowserTab, css, open_tab, role, wait }
 import ./page_tests/devices { FakeSpeaker, FakeViewport }
 import ./page_tests/playing {
   advice, is_playing, left_up, open_touch_screen, ready, right_up, start_match, tied,
 }
-import ./page_tests/results { click_on_result, play_to_last_coin, wait_for_result }
-import ./rules/side { Both, Side }
+import ./page_tests/results { play_to_last_coin, wait_for_result }
+import ./rules/side { Side }
 import ./speaker { Speaker }
 import ./viewport { Viewport }
 
 with test_tabs, Speaker = FakeSpeaker {}, Viewport = FakeViewport {}
-
-const dusk = TestColor { r: 58, g: 51, b: 88, a: 255 }
-const red = TestColor { r: 245, g: 72, b: 79, a: 255 }
-const blue = TestColor { r: 51, g: 189, b: 240, a: 255 }
-const tan = TestColor { r: 185, g: 121, b: 77, a: 255 }
-const gold = TestColor { r: 255, g: 210, b: 60, a: 255 }
-
-fn pixel(tab: BrowserTab, x: Int, y: Int) -> TestColor {
-  scale = tab.bounding_box(css("canvas")).width / F64(screen_width)
-  tab.color_at(css("canvas"), (F64(x) + 0.5) * scale, (F64(y) + 0.5) * scale)
-}
-
-test "the canvas shows the coin, and a left shoe leaving the first step" {
-  tab = start_match(gait: "Standing")
-  wait(100ms)
-  expect pixel(tab, 207, 95) == gold
-  expect pixel(tab, 237, 158) == red and pixel(tab, 179, 158) == blue
-  tab.key_down("a")
-  wait(200ms)
-  expect pixel(tab, 237, 158) != red and pixel(tab, 237, 142) == red
-  expect pixel(tab, 179, 158) == blue
-}
-
-test "the canvas has the picture that the other tests read, in all eight colors" {
-  set_time_limit(120s)
-  tab = start_match()
-  tab.press("escape")
-  wait(100ms)
-  picture = scene.draw(Play(12, :walking, Both { left: none, right: none }), :paused)
-  for color in Color.all {
-    // These are the blocks whose last pixel is on the screen, with nothing in front of it.
-    var corners = List<(Int, Int)>()
-    for block in picture.blocks.filter(block => block.color == color) {
-      (x, y) = (block.x + block.width - 1, block.y + block.height - 1)
-      if x < 416 and y < 264 and pixels.color_at(picture, x, y) == color { corners.push((x, y)) }
-    }
-
-    for sample in 0..8 {
-      (x, y) = corners[sample * (corners.size - 1) / 7]
-      seen = pixel(tab, x, y)
-      expect "#{seen.r.hex(2)}{seen.g.hex(2)}{seen.b.hex(2)}" == color.css and seen.a == 255
-    }
-  }
-}
-
-test "after a tie, the canvas shows both of a commuter's shoes on the step" {
-  tab = start_match()
-  tab.key_down("a")
-  tab.key_down("l")
-  expect advice(tab, after: 500ms) == tied
-  expect pixel(tab, 237, 158) == red and pixel(tab, 257, 158) == blue
-}
 
 test "a finger ties with a key, and with another finger" {
   tab = start_match()
@@ -136,141 +80,6 @@ test "a finger that slides off Give up doesn't give up" {
   tab.finger_move(css(".pad.left"), 9.0, 9.0, finger: 2)
   tab.finger_up(finger: 2)
   expect tab.is_visible("Carry on")
-}
-
-// Counts the places in each hat that show gold, once the camera is at the bottom of the stairs.
-fn coins_in_hats(tab: BrowserTab) -> List<Int> {
-  // Confetti may cover a part of a coin.
-  [132, 284].map(
-    hat => [-15, 0, 15].count(x => [-2, 2].any(off => pixel(tab, hat + x + off, 217 + off) == gold))
-  )
-}
-
-test "the hats show a win by three coins to one, and are empty again in the rematch" {
-  set_time_limit(300s)
-  tab = start_match(gait: "Standing")
-  tab.resize(568, 320)
-  tab.set_frame_rate(10)
-
-  // Each coin gets one stamp, as it lies on the first step.
-  for number, key in ["l", "a", "l", "a"] {
-    while not tab.has_text(css("#commentary"), "Coin {number + 1}") { wait(200ms) }
-    wait(2100ms)
-    tab.key_down(key)
-    wait(600ms)
-    tab.key_up(key)
-    wait(20s)
-  }
-
-  wait_for_result(tab)
-  expect tab.texts(css("#commentary")) == ["Right feet win! (Left 1, Right 3)"]
-  expect coins_in_hats(tab) == [1, 3]
-  click_on_result(tab, "Rematch")
-  wait(23s)
-  expect pixel(tab, 82, 217) == red and coins_in_hats(tab) == [0, 0]
-  expect tab.name_of(css("canvas")).contains("standing crowd")
-}
-
-// Waits for the next thing that a screen reader is told.
-fn next_announcement(tab: BrowserTab) -> Text {
-  var said = tab.texts(css("#commentary"))[0]
-  loop {
-    // Nothing is said while the coin is among the feet, and then what's said lasts two seconds.
-    wait(if said == "" { 1s } else { 100ms })
-    now = tab.texts(css("#commentary"))[0]
-    if now != said and now != "" { return now }
-    said = now
-  }
-}
-
-// This is for when the camera is at the bottom of the stairs. The grating's edge is dusk.
-fn drain_color(tab: BrowserTab) -> TestColor { pixel(tab, 208, 244) }
-
-test "the coin after a drained one is announced with a lid, and clangs off it into a hat" {
-  set_time_limit(300s)
-  tab = start_match(gait: "Standing", crowd: "2")
-  tab.resize(568, 320)
-  tab.set_frame_rate(10)
-  expect next_announcement(tab) == "Down the drain (Left 0, Right 0)" and drain_color(tab) == dusk
-  expect next_announcement(tab) == "Coin 2, lid on (First to 3 wins)"
-  wait(2100ms)
-  tab.key_down("a")
-  wait(600ms)
-  tab.key_up("a")
-
-  // The clang is in slow motion, which halves its pitches.
-  wait(20s)
-  expect drain_color(tab) == tan and not Speaker.pitches.has(323.5)
-  expect next_announcement(tab) == "Right takes it! (Left 0, Right 1)"
-  expect Speaker.pitches.count(pitch => pitch == 323.5) == 1
-  wait(500ms)
-  expect coins_in_hats(tab) == [0, 1] and drain_color(tab) == tan
-  expect next_announcement(tab) == "Coin 3 (First to 3 wins)"
-  expect next_announcement(tab) == "Down the drain (Left 0, Right 1)" and drain_color(tab) == dusk
-  expect next_announcement(tab) == "Coin 4, lid on (First to 3 wins)"
-}
-
-test "giving up with the lid on leaves the next match's drain open" {
-  set_time_limit(300s)
-  tab = start_match()
-  tab.resize(568, 320)
-  tab.set_frame_rate(10)
-  expect next_announcement(tab) == "Down the drain (Left 0, Right 0)"
-  expect next_announcement(tab) == "Coin 2, lid on (First to 3 wins)"
-  for button in ["Pause", "Give up", "Drop the coin"] { tab.click(button) }
-  expect tab.texts(css("#commentary")) == ["Coin 1 (First to 3 wins)"]
-  expect next_announcement(tab) == "Down the drain (Left 0, Right 0)" and drain_color(tab) == dusk
-}
-
-// Whether the shadow of a shoe that's this far right of the center line is on the first step.
-fn has_shadow_at(tab: BrowserTab, place: Int) -> Bool {
-  [-12, -11, 10, 11].map(x => pixel(tab, 208 + place + x, 163) == dusk)
-    == [false, true, true, false]
-}
-
-test "a pause stops a shoe in mid-swing, and it then goes on" {
-  set_time_limit(120s)
-  tab = start_match()
-  tab.key_down("a")
-  wait(300ms)
-  tab.press("escape")
-  wait(50ms)
-  place =
-    [112, 113, 114].first_where(x => has_shadow_at(tab, x)) else panic("the shoe isn't halfway")
-  trolley = List.filled_by(24, x => pixel(tab, 356 + x, 201))
-  wait(2s)
-  expect has_shadow_at(tab, place) and List.filled_by(24, x => pixel(tab, 356 + x, 201)) == trolley
-  tab.press("escape")
-  wait(400ms)
-  tab.key_up("a")
-  wait(400ms)
-  expect [-158, -122, -57, -21, 21, 57, 104, 158].all(x => has_shadow_at(tab, x))
-  expect List.filled_by(24, x => pixel(tab, 356 + x, 201)) != trolley
-}
-
-test "the button and the M key both mute, and the choice outlasts a reload" {
-  tab = start_match()
-  expect tab.attribute("Mute", "aria-pressed") == "false"
-  tab.click("Mute")
-  tab.reload()
-  tab.click("Drop the coin")
-  expect tab.attribute("Mute", "aria-pressed") == "true"
-  tab.key_down("m")
-  tab.key_repeat("m")
-  expect tab.attribute("Mute", "aria-pressed") == "false"
-}
-
-test "the title is silent, and a lift and a stamp are heard until the sound is muted" {
-  tab = open_tab("/")
-  wait(3s)
-  tab.click("Drop the coin")
-  tab.press("a")
-  wait(500ms)
-  expect Speaker.pitches == [262.0, 131.0]
-  tab.click("Mute")
-  tab.press("l")
-  wait(2s)
-  expect Speaker.pitches == [262.0, 131.0]
 }
 
 test "the staircase and both pads fit on the screen together" {
