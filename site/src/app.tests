@@ -1,11 +1,11 @@
 import random
 import test_tabs { BoundingBox, BrowserTab, css, open_tab, role, wait }
 import ./page_tests/devices { FakeSpeaker, FakeViewport }
+import ./page_tests/looking { is_match_in_view }
 import ./page_tests/playing {
   advice, is_playing, left_up, open_touch_screen, ready, right_up, start_match, tied,
 }
 import ./page_tests/results { play_to_last_coin, wait_for_result }
-import ./rules/side { Side }
 import ./speaker { Speaker }
 import ./viewport { Viewport }
 
@@ -82,89 +82,11 @@ test "a finger that slides off Give up doesn't give up" {
   expect tab.is_visible("Carry on")
 }
 
-test "the staircase and both pads fit on the screen together" {
-  (width, height) = each((360, 640), (844, 390), (1366, 650))
-  tab = start_match()
-  tab.resize(width, height)
-  expect not tab.overflows_horizontally(css("html, main"))
-  for box in tab.bounding_boxes(css("canvas, .pad")) {
-    expect box.y >= 0.0 and box.y + box.height <= F64(height) and box.width >= 100.0
-  }
-}
-
-fn is_in_view(box: BoundingBox, width: Int, height: Int) -> Bool {
-  0.0 <= box.x <= F64(width) - box.width and 0.0 <= box.y <= F64(height) - box.height
-}
-
-test "the staircase, the choices and Drop the coin are in view on the first screen, at any size" {
-  set_time_limit(120s)
-  tab = open_tab("/")
-  var cut_off = List<(Int, Int)>()
-  for long in [568, 640, 740, 844, 1366] {
-    for short in [320, 360, 390, 500, 650] {
-      for (width, height) in [(long, short), (short, long)] {
-        tab.resize(width, height)
-        boxes = tab.bounding_boxes(css("canvas, button, input"))
-        if not boxes.all(box => is_in_view(box, width, height)) { cut_off.push((width, height)) }
-        expect boxes[0].height >= 160.0
-      }
-    }
-  }
-
-  expect cut_off == []
-}
-
-test "Walking, Standing and Drop the coin are in view on a small phone, and in a tiny window" {
-  set_time_limit(120s)
-  tab = open_tab("/")
-  for (width, height) in [(568, 320), (320, 320), (360, 200), (480, 200)] {
-    tab.resize(width, height)
-    expect not tab.overflows_horizontally(css("html, button"))
-    for button in ["Walking", "Standing", "Drop the coin"] {
-      expect is_in_view(tab.bounding_box(button), width, height)
-    }
-  }
-}
-
-test "the line under the title's staircase has letters twice as large on a small phone" {
-  set_time_limit(120s)
-  (width, height, is_large) = each((568, 320, true), (1366, 650, false))
-  tab = open_tab("/")
-  tab.resize(width, height)
-  wait(100ms)
-
-  // Only the large letters reach up to this line. The picture is centered in the canvas's box.
-  box = tab.bounding_box(css("canvas"))
-  y = 252.0 * box.height / 264.0
-  line = List.filled_by(20, x => tab.color_at(css("canvas"), box.width / 2.0 + F64(x), y))
-  expect line.any(seen => seen.r > 200) == is_large
-}
-
-test "a pause leaves the pads in their places, and all is in view with nothing covered" {
-  set_time_limit(120s)
-  (width, height) = each((568, 320), (360, 640), (844, 390), (1366, 650), (320, 568), (700, 500))
-  tab = start_match()
-  tab.resize(width, height)
-  pads = tab.bounding_boxes(css(".pad"))
-  tab.click("Pause")
-  expect tab.bounding_boxes(css(".pad")) == pads
-  expect not tab.overflows_horizontally(css("html, button"))
-  boxes = pads + [css("canvas"), "Carry on", "Give up"].map(target => tab.bounding_box(target))
-  for i, box in boxes {
-    expect is_in_view(box, width, height) and not boxes[..i].any(other => other.overlaps(box))
-  }
-}
-
 fn scrolled(tab: BrowserTab) -> F64 { -tab.bounding_box(css("main")).y }
 
 fn turn_wheel(tab: BrowserTab, pixels: F64) {
   tab.scroll_by(css("main"), 0.0, pixels)
   wait(100ms)
-}
-
-fn is_match_in_view(tab: BrowserTab, width: Int, height: Int) -> Bool {
-  boxes = tab.bounding_boxes(css("canvas, .pad"))
-  boxes.size == 3 and boxes.all(box => is_in_view(box, width, height))
 }
 
 test "starting a match from a scrolled page brings it into view" {
@@ -432,121 +354,6 @@ test "the result takes no touch or click that begins in its first half second, b
   }
 
   expect tab.texts(css("#commentary")) == ["Coin 1 (First to 3 wins)"]
-}
-
-fn is_inside(inner: BoundingBox, outer: BoundingBox) -> Bool {
-  0.0 <= inner.x - outer.x <= outer.width - inner.width
-    and 0.0 <= inner.y - outer.y <= outer.height - inner.height
-}
-
-// The picture keeps its shape inside the canvas's box.
-fn staircase_width(tab: BrowserTab) -> F64 {
-  box = tab.bounding_box(css("canvas"))
-  min(box.width, box.height * 416.0 / 264.0)
-}
-
-fn has_room_to_play(tab: BrowserTab, width: Int, height: Int) -> Bool {
-  is_match_in_view(tab, width, height)
-    and staircase_width(tab) >= 210.0
-    and not tab.overflows_horizontally(css(".pad"))
-    and Side.all.all(side => {
-      pad = tab.bounding_box(css(".pad.{side.name}"))
-      min(pad.width, pad.height) >= 44.0
-        and tab.bounding_boxes(css(".pad.{side.name} *")).all(part => is_inside(part, pad))
-    })
-}
-
-fn has_buttons_in_view(tab: BrowserTab, width: Int, height: Int) -> Bool {
-  boxes = tab.bounding_boxes(css("canvas, .pad, button, input"))
-  for i, box in boxes {
-    if not is_in_view(box, width, height) or boxes[..i].any(other => other.overlaps(box)) {
-      return false
-    }
-  }
-
-  true
-}
-
-test "a small, squarish window has room for the staircase, the pads and the buttons" {
-  set_time_limit(120s)
-  tab = start_match()
-  for key in ["a", "l"] { tab.key_down(key) }
-  expect advice(tab) == tied
-  for (width, height) in [(320, 320), (360, 340), (360, 360), (360, 380), (412, 430)] {
-    tab.resize(width, height)
-    for button in ["Pause", "Carry on"] {
-      expect has_room_to_play(tab, width, height) and has_buttons_in_view(tab, width, height)
-      tab.click(button)
-    }
-  }
-}
-
-// These are around the sizes where a layout runs out of room, with some more drawn at random.
-fn window_sizes() -> List<(Int, Int)> {
-  var rng = random.new(1), sizes = List<(Int, Int)>()
-  for width in [320, 321, 400, 481, 540, 541] {
-    for height in [320, 400, 480, 481] { sizes.push((width, height)) }
-  }
-
-  for most in [250, 1200] {
-    for _ in 0..8 { sizes.push((320 + rng.below(most), 320 + rng.below(most))) }
-  }
-
-  sizes
-}
-
-test "any window from 320x320 up has room to play, whatever the pads say" {
-  set_time_limit(300s)
-  (opponent, keys, time, words) =
-    each(("Friend", "a l", 200ms, "A tie! Press again"), ("Commuter", "a", 1400ms, "Helpless!"))
-
-  tab = start_match(opponent: opponent)
-  for key in keys.split(' ') { tab.key_down(key) }
-  expect advice(tab, after: time)[0] == words
-  if opponent == "Friend" { tab.press("escape") }
-  cramped = window_sizes().filter(((width, height)) => {
-    tab.resize(width, height)
-    not (has_room_to_play(tab, width, height) and has_buttons_in_view(tab, width, height))
-  })
-
-  expect cramped == [] and tab.texts(css(".advice"))[0] == words
-}
-
-test "any window from 320x320 up shows all the buttons of the first and result screens" {
-  set_time_limit(300s)
-  tab = open_touch_screen(320, 320, opponent: "Tap dancer")
-  if each(false, true) {
-    tab.tap("Drop the coin")
-    play_to_last_coin(tab)
-    wait_for_result(tab)
-  }
-
-  cramped = window_sizes().filter(((width, height)) => {
-    tab.resize(width, height)
-    not has_buttons_in_view(tab, width, height)
-  })
-
-  expect cramped == []
-}
-
-fn whole_pixels(box: BoundingBox) -> List<F64> {
-  [box.x, box.y, box.width, box.height].map(length => length.floor())
-}
-
-test "a laptop, an upright phone and a phone on its side each keep their own layout" {
-  set_time_limit(120s)
-  tab = open_touch_screen(1280, 800)
-  tab.tap("Drop the coin")
-  for (width, height, canvas, pad) in [
-    (1280, 800, [88.0, 0.0, 1103.0, 699.0], [88.0, 709.0, 493.0, 80.0]),
-    (390, 844, [0.0, 0.0, 390.0, 247.0], [10.0, 257.0, 147.0, 252.0]),
-    (844, 390, [152.0, 0.0, 538.0, 341.0], [6.0, 6.0, 122.0, 377.0]),
-    (568, 320, [90.0, 0.0, 386.0, 245.0], [6.0, 6.0, 82.0, 281.0]),
-  ] {
-    tab.resize(width, height)
-    expect whole_pixels(tab.bounding_box(css("canvas"))) == canvas
-    expect whole_pixels(tab.bounding_box(css(".pad.left"))) == pad
-  }
 }
 
 test "the guide says how long a match is, explains walking and the lid, and lists the shortcuts" {

@@ -1,5 +1,5 @@
 // Helpers that read the page's canvas, and measure what's in the window.
-import test_tabs { BrowserTab, TestColor, css }
+import test_tabs { BoundingBox, BrowserTab, TestColor, css }
 import ../art/picture { screen_width }
 
 pub const dusk = TestColor { r: 58, g: 51, b: 88, a: 255 }
@@ -19,4 +19,18 @@ pub fn coins_in_hats(tab: BrowserTab) -> List<Int> {
   [132, 284].map(
     hat => [-15, 0, 15].count(x => [-2, 2].any(off => pixel(tab, hat + x + off, 217 + off) == gold))
   )
+}
+
+pub fn whole_window(width: Int, height: Int) -> BoundingBox {
+  BoundingBox { x: 0.0, y: 0.0, width: F64(width), height: F64(height) }
+}
+
+pub fn is_inside(inner: BoundingBox, outer: BoundingBox) -> Bool {
+  0.0 <= inner.x - outer.x <= outer.width - inner.width
+    and 0.0 <= inner.y - outer.y <= outer.height - inner.height
+}
+
+pub fn is_match_in_view(tab: BrowserTab, width: Int, height: Int) -> Bool {
+  boxes = tab.bounding_boxes(css("canvas, .pad"))
+  boxes.size == 3 and boxes.all(box => is_inside(box, whole_window(width, height)))
 }
