@@ -34,3 +34,5 @@ pub fn is_match_in_view(tab: BrowserTab, width: Int, height: Int) -> Bool {
   boxes = tab.bounding_boxes(css("canvas, .pad"))
   boxes.size == 3 and boxes.all(box => is_inside(box, whole_window(width, height)))
 }
+
+pub fn scrolled(tab: BrowserTab) -> F64 { -tab.bounding_box(css("main")).y }
