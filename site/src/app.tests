@@ -1,6 +1,6 @@
 // The page as a whole. page_tests/ has the rest of its tests, with a file for each subject.
 import test_tabs { css, open_tab }
-import ./page_tests/devices { FakeSpeaker, FakeViewport }
+import ./page_tests/helpers/devices { FakeSpeaker, FakeViewport }
 import ./speaker { Speaker }
 import ./viewport { Viewport }
 

@@ -2,10 +2,10 @@
 import test_tabs { BrowserTab, css, role, wait }
 import ../speaker { Speaker }
 import ../viewport { Viewport }
-import ./devices { FakeSpeaker, FakeViewport }
-import ./playing { open_touch_screen, start_match }
-import ./results { play_to_last_coin, wait_for_result }
-import ./touching { middle, tap_with_second_finger, touch }
+import ./helpers/devices { FakeSpeaker, FakeViewport }
+import ./helpers/playing { open_touch_screen, start_match }
+import ./helpers/results { play_to_last_coin, wait_for_result }
+import ./helpers/touching { middle, tap_with_second_finger, touch }
 
 with test_tabs, Speaker = FakeSpeaker {}, Viewport = FakeViewport {}
 

@@ -7,10 +7,10 @@ import ../play { Play }
 import ../rules/side { Both }
 import ../speaker { Speaker }
 import ../viewport { Viewport }
-import ./devices { FakeSpeaker, FakeViewport }
-import ./looking { blue, coins_in_hats, dusk, gold, pixel, red }
-import ./playing { advice, start_match, tied }
-import ./results { click_on_result, wait_for_result }
+import ./helpers/devices { FakeSpeaker, FakeViewport }
+import ./helpers/looking { blue, coins_in_hats, dusk, gold, pixel, red }
+import ./helpers/playing { advice, start_match, tied }
+import ./helpers/results { click_on_result, wait_for_result }
 
 with test_tabs, Speaker = FakeSpeaker {}, Viewport = FakeViewport {}
 

@@ -2,8 +2,8 @@
 import test_tabs { role, wait }
 import ../speaker { Speaker }
 import ../viewport { Viewport }
-import ./devices { FakeSpeaker, FakeViewport }
-import ./playing { advice, is_playing, left_up, ready, right_up, start_match, tied }
+import ./helpers/devices { FakeSpeaker, FakeViewport }
+import ./helpers/playing { advice, is_playing, left_up, ready, right_up, start_match, tied }
 
 with test_tabs, Speaker = FakeSpeaker {}, Viewport = FakeViewport {}
 

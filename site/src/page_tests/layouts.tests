@@ -4,10 +4,10 @@ import test_tabs { BoundingBox, BrowserTab, css, open_tab, wait }
 import ../rules/side { Side }
 import ../speaker { Speaker }
 import ../viewport { Viewport }
-import ./devices { FakeSpeaker, FakeViewport }
-import ./looking { is_inside, is_match_in_view, whole_window }
-import ./playing { advice, open_touch_screen, start_match, tied }
-import ./results { play_to_last_coin, wait_for_result }
+import ./helpers/devices { FakeSpeaker, FakeViewport }
+import ./helpers/looking { is_inside, is_match_in_view, whole_window }
+import ./helpers/playing { advice, open_touch_screen, start_match, tied }
+import ./helpers/results { play_to_last_coin, wait_for_result }
 
 with test_tabs, Speaker = FakeSpeaker {}, Viewport = FakeViewport {}
 

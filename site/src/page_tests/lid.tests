@@ -2,9 +2,9 @@
 import test_tabs { BrowserTab, TestColor, css, wait }
 import ../speaker { Speaker }
 import ../viewport { Viewport }
-import ./devices { FakeSpeaker, FakeViewport }
-import ./looking { coins_in_hats, dusk, pixel, tan }
-import ./playing { start_match }
+import ./helpers/devices { FakeSpeaker, FakeViewport }
+import ./helpers/looking { coins_in_hats, dusk, pixel, tan }
+import ./helpers/playing { start_match }
 
 with test_tabs, Speaker = FakeSpeaker {}, Viewport = FakeViewport {}
 

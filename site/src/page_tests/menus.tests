@@ -2,9 +2,9 @@
 import test_tabs { BrowserTab, css, open_tab }
 import ../speaker { Speaker }
 import ../viewport { Viewport }
-import ./devices { FakeSpeaker, FakeViewport }
-import ./playing { advice, ready, start_match }
-import ./results { click_on_result, wait_for_result }
+import ./helpers/devices { FakeSpeaker, FakeViewport }
+import ./helpers/playing { advice, ready, start_match }
+import ./helpers/results { click_on_result, wait_for_result }
 
 with test_tabs, Speaker = FakeSpeaker {}, Viewport = FakeViewport {}
 

@@ -3,10 +3,10 @@ import random
 import test_tabs { BoundingBox, css, wait }
 import ../speaker { Speaker }
 import ../viewport { Viewport }
-import ./devices { FakeSpeaker, FakeViewport }
-import ./looking { scrolled }
-import ./playing { advice, left_up, open_touch_screen, ready, right_up, start_match, tied }
-import ./touching { middle, slide, tap_with_second_finger, touch }
+import ./helpers/devices { FakeSpeaker, FakeViewport }
+import ./helpers/looking { scrolled }
+import ./helpers/playing { advice, left_up, open_touch_screen, ready, right_up, start_match, tied }
+import ./helpers/touching { middle, slide, tap_with_second_finger, touch }
 
 with test_tabs, Speaker = FakeSpeaker {}, Viewport = FakeViewport {}
 

@@ -4,8 +4,8 @@ import test_tabs { BrowserTab, css, wait }
 import ../rules/side { Both, Side }
 import ../speaker { Speaker }
 import ../viewport { Viewport }
-import ./devices { FakeSpeaker, FakeViewport }
-import ./playing { advice, left_up, ready, right_up, start_match, tied }
+import ./helpers/devices { FakeSpeaker, FakeViewport }
+import ./helpers/playing { advice, left_up, ready, right_up, start_match, tied }
 
 with test_tabs, Speaker = FakeSpeaker {}, Viewport = FakeViewport {}
 

@@ -4,9 +4,9 @@ import random
 import test_tabs { BrowserTab, css, open_tab, wait }
 import ../speaker { Speaker }
 import ../viewport { Viewport }
-import ./devices { FakeSpeaker, FakeViewport }
-import ./looking { is_match_in_view, scrolled }
-import ./playing { is_playing, open_touch_screen, start_match }
+import ./helpers/devices { FakeSpeaker, FakeViewport }
+import ./helpers/looking { is_match_in_view, scrolled }
+import ./helpers/playing { is_playing, open_touch_screen, start_match }
 
 with test_tabs, Speaker = FakeSpeaker {}, Viewport = FakeViewport {}
 

@@ -2,8 +2,8 @@
 import test_tabs { open_tab, wait }
 import ../speaker { Speaker }
 import ../viewport { Viewport }
-import ./devices { FakeSpeaker, FakeViewport }
-import ./playing { start_match }
+import ./helpers/devices { FakeSpeaker, FakeViewport }
+import ./helpers/playing { start_match }
 
 with test_tabs, Speaker = FakeSpeaker {}, Viewport = FakeViewport {}
 

@@ -1,7 +1,7 @@
 // What a page test has in place of the browser's speaker and viewport.
-import ../speaker { Speaker }
-import ../tunes { Note }
-import ../viewport { Viewport }
+import ../../speaker { Speaker }
+import ../../tunes { Note }
+import ../../viewport { Viewport }
 
 pub data FakeSpeaker { pitches: List<F64> = [] }
 

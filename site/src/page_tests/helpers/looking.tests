@@ -1,6 +1,6 @@
 // Helpers that read the page's canvas, and measure what's in the window.
 import test_tabs { BoundingBox, BrowserTab, TestColor, css }
-import ../art/picture { screen_width }
+import ../../art/picture { screen_width }
 
 pub const dusk = TestColor { r: 58, g: 51, b: 88, a: 255 }
 pub const red = TestColor { r: 245, g: 72, b: 79, a: 255 }
