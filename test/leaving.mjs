@@ -9,8 +9,7 @@ const grips = {
   key: { hold: key("keyDown"), letGo: key("keyUp") },
   finger: {
     async hold(tab) {
-      const box = await tab.run(`all(".pad.left")[0].getBoundingClientRect().toJSON()`);
-      const touchPoints = [{ x: box.x + box.width / 2, y: box.y + box.height / 2 }];
+      const touchPoints = [await tab.middle(".pad.left")];
       await tab.send("Input.dispatchTouchEvent", { type: "touchStart", touchPoints });
     },
     letGo: (tab) => tab.send("Input.dispatchTouchEvent", { type: "touchEnd", touchPoints: [] }),
@@ -64,9 +63,7 @@ await withChromium(async (open) => {
     for (const [grip, { hold, letGo }] of Object.entries(grips)) {
       console.log(`${way}, holding ${grip}`);
       const tab = await open(844, 390, true);
-      await tab.run(`all("input")[0].select()`);
-      await tab.send("Input.insertText", { text: "12" });
-      await tab.press("Drop the coin");
+      await tab.startMatch();
       await tab.run("runFrames(2000)");
       await hold(tab);
       await tab.run("runFrames(300)");

@@ -1,5 +1,6 @@
-// Drives the built site in Chromium, for what a page test can't do: zooming, and going Back to a
-// page that the browser has kept. Frames run only when a script asks, so a slow machine does no harm.
+// Drives the built site in Chromium, for what a page test can't do: zooming, holding the mouse's
+// right button, and going Back to a page that the browser has kept. Frames run only when a script
+// asks, so a slow machine does no harm.
 import { spawn } from "node:child_process";
 import { once } from "node:events";
 import { mkdtempSync, readFileSync, rmSync } from "node:fs";
@@ -110,5 +111,17 @@ class Tab {
 
   async press(name) {
     await this.run(`button("${name}").click(), runFrames(50)`);
+  }
+
+  // Starts crowd 12 against a friend.
+  async startMatch() {
+    await this.run(`all("input")[0].select()`);
+    await this.send("Input.insertText", { text: "12" });
+    await this.press("Drop the coin");
+  }
+
+  async middle(selector) {
+    const box = await this.run(`all("${selector}")[0].getBoundingClientRect().toJSON()`);
+    return { x: box.x + box.width / 2, y: box.y + box.height / 2 };
   }
 }

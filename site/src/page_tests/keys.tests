@@ -1,5 +1,5 @@
 // The keyboard: lifting, stamping and ties, and the keys that the game leaves to the browser.
-import test_tabs { role, wait }
+import test_tabs { open_tab, role, wait }
 import ../speaker { Speaker }
 import ../viewport { Viewport }
 import ./helpers/devices { FakeSpeaker, FakeViewport }
@@ -139,4 +139,23 @@ test "Space and Enter press the button that has the focus, in play and in a paus
   expect not is_playing(tab)
   tab.press(key)
   expect is_playing(tab)
+}
+
+test "a key that's held as a match starts lifts, with no further press" {
+  tab = open_tab("/")
+  tab.type("Crowd 1–9999", "12")
+  tab.focus("Drop the coin")
+  tab.key_down("a")
+  tab.press("enter")
+  expect advice(tab, after: 150ms) == left_up
+}
+
+test "in the crowd's box, M is a letter and doesn't mute" {
+  tab = open_tab("/")
+  tab.press_in("Crowd 1–9999", "ctrl+a")
+  tab.press("m")
+  expect tab.value("Crowd 1–9999") == "m" and tab.is_disabled("Drop the coin")
+  tab.type("Crowd 1–9999", "12")
+  tab.click("Drop the coin")
+  expect tab.attribute("Mute", "aria-pressed") == "false"
 }

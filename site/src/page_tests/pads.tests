@@ -1,4 +1,4 @@
-// A pad counts for as long as a finger is on it, whatever other fingers do.
+// A pad counts for as long as a finger is on it, whatever other fingers do. test/mouse.mjs has the mouse.
 import random
 import test_tabs { BoundingBox, css, wait }
 import ../speaker { Speaker }
@@ -20,6 +20,20 @@ test "two fingers hold the two pads, and an interrupted touch lets go" {
   expect advice(tab) == right_up
   tab.cancel_touch()
   expect advice(tab, after: 500ms) == ready
+}
+
+test "two fingers hold one pad until the last comes off, even if it has slid away" {
+  tab = start_match()
+  tab.finger_down(css(".pad.left"), 9.0, 9.0, finger: 1)
+  expect advice(tab) == left_up
+  tab.finger_down(css(".pad.left"), 60.0, 40.0, finger: 2)
+  expect advice(tab) == left_up
+  tab.finger_up(finger: 1)
+  expect advice(tab) == left_up
+  tab.finger_move(css("canvas"), 99.0, 99.0, finger: 2)
+  expect advice(tab) == left_up
+  tab.finger_up(finger: 2)
+  expect advice(tab) == ["Stamp!", "Hold to lift"]
 }
 
 test "a finger ties with a key, and with another finger" {
