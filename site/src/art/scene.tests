@@ -7,6 +7,7 @@ import ../rules/row { Thing }
 import ../rules/side { Both, Side }
 import ./color { Color }
 import ./layout { coin_bottom, ground, screen_x }
+import ./picture { Block }
 import ./pixels { color_at, letters, look_like }
 import ./wardrobe
 
@@ -559,4 +560,60 @@ test "whenever a match is paused, the banner hides neither the coin nor the hats
   }
 
   expect tops.has(190) and tops.has(22)
+}
+
+// The match against Tap dancer in which nothing is pressed, as its result appears.
+fn won_by_right() -> Play {
+  var play = Play(12, :walking, Both { left: none, right: :tap_dancer })
+  while not play.game.is_over() { play.tick(neither) }
+  expect play.game.winner() == Side.right
+  play
+}
+
+// What the result has in its picture that a match in play doesn't.
+fn confetti(play: Play) -> List<Block> {
+  (plain, festive) = (draw(play, :playing).blocks, draw(play, :finished).blocks)
+  start = draw_world(play).blocks.size
+  festive[start..start + festive.size - plain.size]
+}
+
+test "confetti falls on the result, in cream and the winner's color" {
+  var play = won_by_right(), lowest = 0
+  for _ in 0..4 {
+    for _ in 0..60 { play.tick(neither) }
+    pieces = confetti(play)
+    expect Set.of(pieces.map(piece => piece.color)) == Set.of([Color.blue, Color.cream])
+    reach = pieces.map(piece => piece.y).max() else panic("there's no confetti")
+    expect reach > lowest
+    lowest = reach
+  }
+}
+
+test "the winner's shoes lift and stamp by themselves, over and over" {
+  var play = won_by_right(), moves = List<(Int, Stance)>()
+  for tick in 0..240 {
+    play.tick(neither)
+    feet = play.game.fall.feet
+    expect feet.left.stance == :planted
+    if not (feet.right.has_just(:lifted) or feet.right.has_just(:stamping)) { continue }
+    moves.push((tick, feet.right.stance))
+    sole = tread_line(play, 9) - (if feet.right.is_up() { 16 } else { 0 })
+    for shoe in play.game.fall.crowd[9].things.filter(thing => thing.kind == :shoe(:right)) {
+      expect shows_whole(draw_world(play), play, shoe, sole)
+    }
+  }
+
+  expect moves == [
+    (22, :lifted), (54, :stamping), (102, :lifted), (134, :stamping), (182, :lifted),
+    (214, :stamping),
+  ]
+}
+
+test "a key that's held on the result changes no picture" {
+  var alone = won_by_right(), held = copy alone
+  for _ in 0..240 {
+    alone.tick(neither)
+    held.tick(Both { left: true, right: false })
+    expect draw(held, :finished) == draw(alone, :finished)
+  }
 }

@@ -1,5 +1,5 @@
 // What the page's canvas shows. art/ has the tests of the pictures themselves.
-import test_tabs { BrowserTab, css, wait }
+import test_tabs { BrowserTab, TestColor, css, wait }
 import ../art/color { Color }
 import ../art/pixels
 import ../art/scene
@@ -10,7 +10,7 @@ import ../viewport { Viewport }
 import ./helpers/devices { FakeSpeaker, FakeViewport }
 import ./helpers/looking { blue, coins_in_hats, dusk, gold, pixel, red }
 import ./helpers/playing { advice, start_match, tied }
-import ./helpers/results { click_on_result, wait_for_result }
+import ./helpers/results { click_on_result, play_to_last_coin, wait_for_result }
 
 with test_tabs, Speaker = FakeSpeaker {}, Viewport = FakeViewport {}
 
@@ -104,4 +104,29 @@ test "the hats show a win by three coins to one, and are empty again in the rema
   wait(23s)
   expect pixel(tab, 82, 217) == red and coins_in_hats(tab) == [0, 0]
   expect tab.name_of(css("canvas")).contains("standing crowd")
+}
+
+// The tips of the scoreboard's two bars, in each frame of the result's first two seconds. A tip is
+// dusk while that side's feet are up. art/scene.tests compares whole pictures.
+fn bars_on_result(is_a_held: Bool) -> List<Both<TestColor>> {
+  tab = start_match(opponent: "Tap dancer")
+  tab.resize(568, 320)
+  play_to_last_coin(tab)
+  wait_for_result(tab)
+  if is_a_held { tab.key_down("a") }
+  frames = List.filled_by(20, _ => {
+    wait(100ms)
+    Both { left: pixel(tab, 157, 7), right: pixel(tab, 258, 7) }
+  })
+
+  tab.close()
+  frames
+}
+
+test "on the result, the winner dances on, and A changes nothing" {
+  set_time_limit(300s)
+  frames = bars_on_result(false)
+  expect frames.all(tips => tips.left == red)
+  expect frames.any(tips => tips.right == blue) and frames.any(tips => tips.right == dusk)
+  expect bars_on_result(true) == frames
 }

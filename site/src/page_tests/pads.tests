@@ -1,4 +1,5 @@
-// A pad counts for as long as a finger is on it, whatever other fingers do. test/mouse.mjs has the mouse.
+// A pad counts for as long as a finger is on it, whatever other fingers do. test/mouse.mjs has the
+// mouse.
 import random
 import test_tabs { BoundingBox, css, wait }
 import ../speaker { Speaker }
