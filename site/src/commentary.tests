@@ -1,12 +1,11 @@
-import ./rules/side { Both, Side }
+import ./hands { neither, playing_alone }
+import ./rules/side { Side }
 
 // Plays until the remark changes, where `side` stamps whenever that would help it.
 fn next_remark(edit game: Game, side: Side?) -> Text {
   start = remark(game)
   loop {
-    is_held =
-      side is some(own) and not (game.fall.aim(own) == own and game.fall.feet.of(own).is_up())
-    game.tick(Both { left: is_held and side == Side.left, right: is_held and side == Side.right })
+    game.tick(if side is some(own) { playing_alone(game, own) } else { neither })
     if remark(game) is some(said) and start != said { return "{said.headline} / {said.detail}" }
   }
 }
@@ -52,7 +51,7 @@ test "the steps are counted down until slow motion begins" {
   var game = Game(12, :standing), shown = List<Text>()
   while game.outcomes.is_empty() {
     if shown.last() != progress(game) { shown.push(progress(game)) }
-    game.tick(Both { left: false, right: false })
+    game.tick(neither)
   }
 
   expect shown.size == 8

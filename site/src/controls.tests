@@ -1,10 +1,10 @@
-const neither = Both { left: false, right: false }
+import ./hands { neither, only }
 
 test "a press between two ticks counts for one tick" {
   var controls = Controls()
   controls.press(:key("KeyL"), :right)
   controls.release(:key("KeyL"))
-  expect controls.for_tick() == Both { left: false, right: true }
+  expect controls.for_tick() == only(:right)
   expect controls.for_tick() == neither
 }
 

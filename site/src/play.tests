@@ -1,9 +1,7 @@
 import ./art/picture { screen_height }
-import ./hands { random_keys }
+import ./hands { neither, only, random_keys }
 import ./rules/coin { Coin }
 import ./rules/stairs { Step, concourse }
-
-const neither = Both { left: false, right: false }
 
 fn two_people() -> Play { Play(1, :standing, Both { left: none, right: none }) }
 
@@ -89,7 +87,7 @@ test "two presses tie when one comes just before a long frame and the other just
 test "a pause frees a person who has let go from a tie, but not the computer" {
   var play = Play(1, :standing, Both { left: none, right: :commuter })
   while play.game.fall.feet.right.stance != :tensing { play.tick(neither) }
-  play.tick(Both { left: true, right: false })
+  play.tick(only(:left))
   expect play.game.fall.feet.left.stance == :jammed
   play.end_ties(Controls())
   expect play.game.fall.feet.left.stance == :planted and play.game.fall.feet.right.stance == :jammed

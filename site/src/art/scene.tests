@@ -1,5 +1,5 @@
 import ../controls { Controls }
-import ../hands { random_keys }
+import ../hands { neither, only, random_keys }
 import ../rules/coin { Coin, Hit }
 import ../rules/crowd { Gait, Seed }
 import ../rules/feet { Stance }
@@ -11,14 +11,9 @@ import ./picture { Block }
 import ./pixels { color_at, letters, look_like }
 import ./wardrobe
 
-const neither = Both { left: false, right: false }
-
 fn after_holding(side: Side, ticks: Int, gait: Gait = :standing) -> Play {
   var play = Play(1, gait, Both { left: none, right: none })
-  for _ in 0..ticks {
-    play.tick(Both { left: side == :left, right: side == :right })
-  }
-
+  for _ in 0..ticks { play.tick(only(side)) }
   play
 }
 
@@ -375,10 +370,7 @@ test "an arrow shows where a stamp would send the coin, only while feet are up a
   var arrow = Picture {}
   money.draw_aim(edit arrow, play.game.fall)
   expect arrow.blocks.is_empty()
-  for _ in 0..20 {
-    play.tick(Both { left: side == :left, right: side == :right })
-  }
-
+  for _ in 0..20 { play.tick(only(side)) }
   expect color_at(draw(play, :playing), tip, ground(1) + 10 - play.scroll()) == color.of_side(side)
 
   // The arrow's head is taller than its tail.
@@ -485,10 +477,7 @@ test "each walker's coat shows which way they're heading, and turns as they do" 
     (Side.right, 33, "→←←←", "→→←"),
   ] {
     var play = Play(12, :walking, Both { left: none, right: none })
-    for _ in 0..ticks {
-      play.tick(Both { left: side == :left, right: side == :right })
-    }
-
+    for _ in 0..ticks { play.tick(only(side)) }
     expect arrows_on_coats(play, 1) == first_step and arrows_on_coats(play, 2) == second_step
   }
 
@@ -613,7 +602,7 @@ test "a key that's held on the result changes no picture" {
   var alone = won_by_right(), held = copy alone
   for _ in 0..240 {
     alone.tick(neither)
-    held.tick(Both { left: true, right: false })
+    held.tick(only(:left))
     expect draw(held, :finished) == draw(alone, :finished)
   }
 }

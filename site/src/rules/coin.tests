@@ -1,4 +1,4 @@
-import ./side { Both }
+import ../hands { only }
 
 // One commuter stands at 60 pixels, so the toes are at 31 and 89, and the heels at 53 and 67.
 const left_shoe = Thing(:shoe(:left), 4200)
@@ -9,7 +9,7 @@ fn a_row() -> Row { Row([left_shoe, right_shoe, trolley]) }
 
 fn left_up() -> Feet {
   var feet = Feet()
-  for _ in 0..20 { feet = feet.next(Both { left: true, right: false }) }
+  for _ in 0..20 { feet = feet.next(only(:left)) }
   feet
 }
 

@@ -1,10 +1,4 @@
-const neither = Both { left: false, right: false }
-
-// The keys for a player who's always up, and stamps whenever that would help.
-fn playing_alone(game: Game, side: Side) -> Both<Bool> {
-  is_held = not (game.fall.aim(side) == side and game.fall.feet.of(side).is_up())
-  Both { left: is_held and side == :left, right: is_held and side == :right }
-}
+import ../hands { both, neither, only, playing_alone }
 
 test "an untouched coin goes down the drain, and the next has a new crowd and a lid" (seed: Seed) {
   gait = each(Gait.all)
@@ -31,7 +25,7 @@ test "slow motion covers the last three steps and the drop to the hats" {
 
 test "the arrow is right about a coin that's just passing under the middle of a shoe" {
   var fall = Fall { gait: :standing, crowd: crowd.gather(12, 0, :standing) }
-  for _ in 0..60 { fall.tick(Both { left: true, right: false }) }
+  for _ in 0..60 { fall.tick(only(:left)) }
 
   // There's a left shoe at 2100.
   fall.coin = Coin { step: 1, x: 2080, speed: 42 }
@@ -50,12 +44,12 @@ test "three coins win, and then no more fall" {
 test "a key that's still held when the next coin comes is a fresh press" {
   var game = Game(1, :standing)
   while game.outcomes.is_empty() { game.tick(neither) }
-  game.tick(Both { left: true, right: true })
+  game.tick(both)
   while game.coin_number() == 1 {
     expect game.fall.feet.left.stance == :jammed
-    game.tick(Both { left: true, right: false })
+    game.tick(only(:left))
   }
 
-  for _ in 0..5 { game.tick(Both { left: true, right: false }) }
+  for _ in 0..5 { game.tick(only(:left)) }
   expect game.fall.feet.left.is_up()
 }

@@ -1,13 +1,9 @@
-import ../hands { random_keys }
+import ../hands { both, neither, only, random_keys }
 import ./coin { Coin }
 import ./crowd { Gait, Seed }
 import ./game { Fall, Game }
 import ./row { Kind }
 import ./side { Both }
-
-const neither = Both { left: false, right: false }
-
-fn only(side: Side) -> Both<Bool> { Both { left: side == :left, right: side == :right } }
 
 // The first coin of crowd 12. There are 120 ticks to a second.
 fn first_coin(gait: Gait = :walking) -> Fall { Game(12, gait).fall }
@@ -41,7 +37,7 @@ test "a lifted shoe swings until it's at a limit, and turns back 13 pixels from 
 
 test "a commuter who straddles the center line sets off toward the hat of whoever lifts first" {
   side = each(Side.left, Side.right)
-  tied = held(held(first_coin(), Both { left: true, right: true }, 20), neither, 1)
+  tied = held(held(first_coin(), both, 20), neither, 1)
   fall = stepped(each(first_coin(), tied), side, ticks: 24)
   expect places(fall, 2, :shoe(side))[1] == side.sign * 2300
   expect places(stepped(fall, side.rival()), 2, :shoe(side.rival()))[1] == -side.sign * 1300
@@ -104,7 +100,7 @@ test "a stamp reaches from where the shoe lands" {
 }
 
 test "with nothing pressed, or in a tie, only the trolleys move and the coin drains on time" {
-  keys = each(neither, Both { left: true, right: true })
+  keys = each(neither, both)
   var fall = first_coin(), standing = first_coin(gait: :standing), turns = List<(Int, Int)>()
   start = first_coin().crowd
   for tick in 1..=2000 {
