@@ -3,25 +3,27 @@ import ./hands { neither, only, random_keys }
 import ./rules/coin { Coin }
 import ./rules/stairs { Step, concourse }
 
-fn two_people() -> Play { Play(1, :standing, Both { left: none, right: none }) }
+pub fn two_people(seed: Seed, gait: Gait) -> Play {
+  Play(seed, gait, Both { left: none, right: none })
+}
 
 test "a second is 120 ticks at any frame rate" {
   frames = each(10, 60, 144)
-  var play = two_people(), controls = Controls()
+  var play = two_people(1, :standing), controls = Controls()
   for _ in 0..frames { _ = play.advance(1001.0 / F64(frames), edit controls) }
   expect play.ticks == 120
 }
 
 test "waiting for a tie loses no time" {
   frames = each(10, 60, 144)
-  var play = two_people(), controls = Controls()
+  var play = two_people(1, :standing), controls = Controls()
   hold(edit controls, :left, true)
   for _ in 0..frames { _ = play.advance(1001.0 / F64(frames), edit controls) }
   expect play.ticks == 120 and play.game.fall.feet.left.age == 115
 }
 
 test "a second is 48 ticks in slow motion" {
-  var play = two_people(), controls = Controls()
+  var play = two_people(1, :standing), controls = Controls()
   while not play.game.fall.is_slow() { play.tick(neither) }
   start = play.ticks
   for _ in 0..10 { _ = play.advance(100.0, edit controls) }
@@ -31,7 +33,7 @@ test "a second is 48 ticks in slow motion" {
 
 test "slow motion slows a walking crowd" {
   (step, distance) = each((0, 1400), (7, 500))
-  var play = Play(12, :walking, Both { left: none, right: none }), controls = Controls()
+  var play = two_people(12, :walking), controls = Controls()
   while play.game.fall.coin.step < step { play.tick(neither) }
   hold(edit controls, :left, true)
   for _ in 0..10 { _ = play.advance(50.1, edit controls) }
@@ -41,7 +43,7 @@ test "slow motion slows a walking crowd" {
 }
 
 test "a frame that stalls doesn't skip the action" {
-  var play = two_people(), controls = Controls()
+  var play = two_people(1, :standing), controls = Controls()
   _ = play.advance(60_000.0, edit controls)
   _ = play.advance(1.0, edit controls)
   expect play.ticks == 12
@@ -63,7 +65,7 @@ fn hold(edit controls: Controls, side: Side, is_held: Bool) {
 }
 
 test "on every step, presses in the same frame or up to 30 ms apart are a tie" {
-  var play = two_people(), controls = Controls()
+  var play = two_people(1, :standing), controls = Controls()
   step = each(0..=concourse)
   while play.game.fall.coin.step < step { play.tick(neither) }
   first = each(Side.left, Side.right)
@@ -75,7 +77,7 @@ test "on every step, presses in the same frame or up to 30 ms apart are a tie" {
 }
 
 test "two presses tie when one comes just before a long frame and the other just after it" {
-  var play = two_people(), controls = Controls()
+  var play = two_people(1, :standing), controls = Controls()
   for side in Side.all {
     hold(edit controls, side, true)
     _ = play.advance(50.0, edit controls)
@@ -100,7 +102,11 @@ type Delay = Int where 0 <= it <= 200
 // What the feet do when each side's key goes down and up by turns, at these times after the coin
 // reaches a step. As in a browser, that can be anywhere between two frames.
 fn footwork(step: Step, frames: [FrameLength], changes: [(Int, Side)]) -> List<Cue> {
-  var play = two_people(), controls = Controls(), cues = List<Cue>(), frame = 0, last_frame = 0
+  var play = two_people(1, :standing)
+  var controls = Controls()
+  var cues = List<Cue>()
+  var frame = 0
+  var last_frame = 0
   while play.game.fall.coin.step < step { play.tick(neither) }
   for now in 0..=changes[changes.size - 1].0 {
     if now - last_frame == frames[frame % frames.size] {
@@ -160,8 +166,8 @@ test "letting go stamps, however soon it comes and however soon the key is press
 test "frame by frame, two people who trade keys see the same match in the mirror" (seed: Seed) {
   set_time_limit(120s)
   gait = each(Gait.all)
-  var one = Play(seed, gait, Both { left: none, right: none }), controls = Controls()
-  var other = Play(seed, gait, Both { left: none, right: none }), traded = Controls()
+  var one = two_people(seed, gait), controls = Controls()
+  var other = two_people(seed, gait), traded = Controls()
   for frame, keys in random_keys(seed, 2500) {
     if one.game.is_over() { break }
     for side in Side.all {
@@ -239,7 +245,7 @@ fn next_coin(edit play: Play) {
 
 // A match at the start of coin 2, after coin 1 has gone down the drain.
 fn with_lid(seed: Seed, gait: Gait) -> Play {
-  var play = Play(seed, gait, Both { left: none, right: none })
+  var play = two_people(seed, gait)
   expect play_coin(edit play, false).cues == [:landing(:drain)]
   next_coin(edit play)
   expect play.game.fall.coin.has_lid

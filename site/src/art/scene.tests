@@ -1,5 +1,6 @@
 import ../controls { Controls }
 import ../hands { neither, only, random_keys }
+import ../play { two_people }
 import ../rules/coin { Coin, Hit }
 import ../rules/crowd { Gait, Seed }
 import ../rules/feet { Stance }
@@ -11,8 +12,8 @@ import ./picture { Block }
 import ./pixels { color_at, letters, look_like }
 import ./wardrobe
 
-fn after_holding(side: Side, ticks: Int, gait: Gait = :standing) -> Play {
-  var play = Play(1, gait, Both { left: none, right: none })
+fn after_holding(side: Side, ticks: Int) -> Play {
+  var play = two_people(1, :standing)
   for _ in 0..ticks { play.tick(only(side)) }
   play
 }
@@ -89,7 +90,7 @@ test "in every stance, each commuter is drawn standing on at least one foot" {
   set_time_limit(120s)
   (first_step, phase) = each((1, Phase.playing), (7, Phase.playing), (3, Phase.title))
   is_traded = each(false, true)
-  var play = after_holding(:left, 0, gait: each(Gait.all)), seen = Set<(Stance, Stance)>()
+  var play = two_people(1, each(Gait.all)), seen = Set<(Stance, Stance)>()
   while play.game.fall.coin.step < first_step { play.tick(neither) }
   for (ticks, left, right) in routine {
     for _ in 0..ticks {
@@ -129,7 +130,7 @@ test "everything on the coin's step is in full view by the time that the coin co
   seed: Seed,
 ) {
   set_time_limit(120s)
-  var play = Play(seed, each(Gait.all), Both { left: none, right: none })
+  var play = two_people(seed, each(Gait.all))
   for step in 1..=9 {
     while play.game.fall.coin.step < step or play.game.fall.coin.height > 2200 {
       play.tick(neither)
@@ -242,7 +243,7 @@ test "however two people play, the coin is seen to meet the whole of what steers
   gait = each(Gait.all)
   var seen = Set<Text>()
   for seed in 1..=12 {
-    var play = Play(seed, gait, Both { left: none, right: none })
+    var play = two_people(seed, gait)
     for keys in random_keys(seed, 10_000) {
       before = copy play.game.fall.coin
       play.tick(keys)
@@ -258,7 +259,7 @@ test "however two people play, the coin is seen to meet the whole of what steers
 test "the coin is seen to meet the lid, and then lies in the hat" {
   set_time_limit(120s)
   (seed, gait, coins) = each((2, Gait.standing, [0, 1]), (96, Gait.walking, [1, 0]))
-  var play = Play(seed, gait, Both { left: none, right: none })
+  var play = two_people(seed, gait)
   while play.game.coin_number() == 1 { play.tick(neither) }
   for tick in 0..324 { play.tick(Both { left: tick >= 252, right: false }) }
   while play.game.fall.coin.hit is not some(:lid) { play.tick(neither) }
@@ -277,7 +278,7 @@ fn line_under_coin(play: Play) -> Int {
 fn front_edge(step: Int) -> Int { 108 + 58 * step }
 
 fn untouched_for(ms: Int, gait: Gait) -> Play {
-  var play = Play(12, gait, Both { left: none, right: none }), controls = Controls()
+  var play = two_people(12, gait), controls = Controls()
   for _ in 0..ms by 10 { _ = play.advance(10.0, edit controls) }
   play
 }
@@ -298,7 +299,7 @@ fn drop_of(coin: Coin) -> Int { 5800 * coin.step - coin.height }
 
 // Checks the drawn coin in each tick, and says which steps it hopped off or was knocked off.
 fn watch_coin(seed: Seed, gait: Gait, presses: [Both<Bool>]) -> List<Text> {
-  var play = Play(seed, gait, Both { left: none, right: none }), seen = List<Text>()
+  var play = two_people(seed, gait), seen = List<Text>()
   var line = line_under_coin(play), ticks_on_line = 0
   for keys in presses {
     (before, last_line) = (copy play.game.fall.coin, line)
@@ -364,7 +365,7 @@ test "halfway to a teeter, the lifter's bar is half full and the rival's is full
 
 test "an arrow shows where a stamp would send the coin, only while feet are up and in reach" {
   side = each(Side.left, Side.right)
-  var play = after_holding(side, 0)
+  var play = two_people(1, :standing)
   for _ in 0..280 { play.tick(neither) }
   tip = 208 + side.sign * 7
   var arrow = Picture {}
@@ -384,7 +385,7 @@ test "an arrow points where the stamp then sends the coin, in that hat's color, 
   gait = each(Gait.all)
   var seen = Set<(Side, Side)>()
   for seed in 1..=4 {
-    var play = Play(seed, gait, Both { left: none, right: none })
+    var play = two_people(seed, gait)
     for keys in random_keys(seed, 4000) {
       play.tick(keys)
       fall = play.game.fall
@@ -424,7 +425,7 @@ test "only pinned shoes light up" {
 }
 
 test "the hats, and the strips on the steps above them, are where a coin would score" {
-  var play = after_holding(:left, 0)
+  var play = two_people(1, :standing)
   while play.game.outcomes.is_empty() { play.tick(neither) }
   picture = draw(play, :playing)
   brims = pixels.letters(picture, 0, ground(10) - 1 - play.scroll(), 416, 1)[0]
@@ -446,7 +447,7 @@ fn fingerprint(play: Play) -> Int {
 
 // These were recorded before crowds could walk, and only a change to the art should change them.
 test "a standing crowd looks as it always has" {
-  expect fingerprint(after_holding(:left, 0)) == 674742150
+  expect fingerprint(two_people(1, :standing)) == 674742150
   expect fingerprint(after_holding(:left, 120)) == 922386362
   expect fingerprint(after_holding(:right, 30)) == 261626632
 }
@@ -476,7 +477,7 @@ test "each walker's coat shows which way they're heading, and turns as they do" 
     (Side.left, 33, "→→→←", "→←←"),
     (Side.right, 33, "→←←←", "→→←"),
   ] {
-    var play = Play(12, :walking, Both { left: none, right: none })
+    var play = two_people(12, :walking)
     for _ in 0..ticks { play.tick(only(side)) }
     expect arrows_on_coats(play, 1) == first_step and arrows_on_coats(play, 2) == second_step
   }

@@ -3,7 +3,7 @@ import test_tabs { BrowserTab, TestColor, css, wait }
 import ../art/color { Color }
 import ../art/pixels
 import ../art/scene
-import ../play { Play }
+import ../play { two_people }
 import ../rules/side { Both }
 import ../speaker { Speaker }
 import ../viewport { Viewport }
@@ -30,7 +30,7 @@ test "the canvas has the picture that the other tests read, in all eight colors"
   tab = start_match()
   tab.press("escape")
   wait(100ms)
-  picture = scene.draw(Play(12, :walking, Both { left: none, right: none }), :paused)
+  picture = scene.draw(two_people(12, :walking), :paused)
   for color in Color.all {
     // These are the blocks whose last pixel is on the screen, with nothing in front of it.
     var corners = List<(Int, Int)>()
