@@ -1,3 +1,4 @@
+import ./row { places }
 import ./side { Side }
 
 test "a seed always gathers the same crowd, and another seed or coin gathers another" {
@@ -65,24 +66,22 @@ test "each step is listed from left to right, and is its own mirror image" (
   }
 }
 
-fn places(row: Row, kind: Kind) -> List<Int> {
-  row.things.filter(thing => thing.kind == kind).map(thing => thing.x / pixel)
-}
-
 test "crowd 12 is thinned to walk" {
   (standing, walking) = (gather(12, 0, :standing), gather(12, 0, :walking))
-  expect places(walking[1], :shoe(:left)) == [-158, -57, 21, 122]
-  expect places(walking[1], :shoe(:right)) == [-122, -21, 57, 158]
+  expect places(walking[1], :shoe(:left)) == [-15800, -5700, 2100, 12200]
+  expect places(walking[1], :shoe(:right)) == [-12200, -2100, 5700, 15800]
   for step in [3, 7] {
     expect places(standing[step], :trolley).size == 2 and places(walking[step], :trolley) == []
   }
 
   for step in [6, 8] {
     before = places(standing[step], :shoe(:left))
-    expect before[2] == -18 and places(walking[step], :shoe(:left)) == before[..2] + before[3..]
+    expect before[2] == -1800
+    expect places(walking[step], :shoe(:left)) == before[..2] + before[3..]
   }
 
-  expect places(walking[2], :trolley) == [-155, 155] and places(walking[4], :briefcase) == [-57, 57]
+  expect places(walking[2], :trolley) == [-15500, 15500]
+  expect places(walking[4], :briefcase) == [-5700, 5700]
 }
 
 test "to walk, five commuters lose the middle one, and four their suitcases" (

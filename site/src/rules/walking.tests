@@ -2,7 +2,7 @@ import ../hands { both, neither, only, random_keys }
 import ./coin { Coin }
 import ./crowd { Gait, Seed }
 import ./game { Fall, Game }
-import ./row { Kind }
+import ./row { places }
 import ./side { Both }
 
 // The first coin of crowd 12. There are 120 ticks to a second.
@@ -19,18 +19,15 @@ fn stepped(start: Fall, side: Side, ticks: Int = 84) -> Fall {
   held(held(start, only(side), ticks), neither, 42)
 }
 
-fn places(fall: Fall, step: Int, kind: Kind) -> List<Int> {
-  fall.crowd[step].things.filter(thing => thing.kind == kind).map(thing => thing.x)
-}
-
 test "a lifted shoe swings until it's at a limit, and turns back 13 pixels from another" {
   for (ticks, inner, outer) in [
     (4, 2100, 12200), (32, 1400, 11500), (61, 2100, 10775), (76, 2100, 10400), (84, 2100, 10400),
   ] {
     fall = held(first_coin(), only(:left), ticks)
-    expect places(fall, 1, :shoe(:left)) == [-15800, -5700, inner, outer]
+    expect places(fall.crowd[1], :shoe(:left)) == [-15800, -5700, inner, outer]
     for step in 1..=9 {
-      expect places(fall, step, :shoe(:right)) == places(first_coin(), step, :shoe(:right))
+      expect places(fall.crowd[step], :shoe(:right))
+        == places(first_coin().crowd[step], :shoe(:right))
     }
   }
 }
@@ -39,8 +36,8 @@ test "a commuter who straddles the center line sets off toward the hat of whoeve
   side = each(Side.left, Side.right)
   tied = held(held(first_coin(), both, 20), neither, 1)
   fall = stepped(each(first_coin(), tied), side, ticks: 24)
-  expect places(fall, 2, :shoe(side))[1] == side.sign * 2300
-  expect places(stepped(fall, side.rival()), 2, :shoe(side.rival()))[1] == -side.sign * 1300
+  expect places(fall.crowd[2], :shoe(side))[1] == side.sign * 2300
+  expect places(stepped(fall, side.rival()).crowd[2], :shoe(side.rival()))[1] == -side.sign * 1300
 }
 
 test "walking takes both players" {
@@ -53,12 +50,12 @@ test "walking takes both players" {
 
 test "in a teeter, a shoe drops where it is and stays there" {
   fall = held(first_coin(), only(:left), each(150, 280))
-  expect fall.feet.left.stance == :helpless and places(fall, 1, :shoe(:left))[3] == 10400
+  expect fall.feet.left.stance == :helpless and places(fall.crowd[1], :shoe(:left))[3] == 10400
 }
 
 test "the coin lands on a shoe that has walked into its path" {
   var fall = stepped(first_coin(), :left, ticks: 30), ticks = 72
-  expect places(fall, 1, :shoe(:left))[2] == 1450
+  expect places(fall.crowd[1], :shoe(:left))[2] == 1450
   while fall.coin.speed == 0 and ticks < 1000 {
     fall.tick(neither)
     ticks += 1
@@ -71,7 +68,7 @@ test "the coin lands on a shoe that has walked into its path" {
 
 test "in a standing crowd, the same press leaves the coin's path clear" {
   fall = stepped(first_coin(gait: :standing), :left, ticks: 30)
-  expect places(fall, 1, :shoe(:left))[2] == 2100
+  expect places(fall.crowd[1], :shoe(:left))[2] == 2100
   coin = held(fall, neither, 2000).coin
   expect coin.x == 0 and coin.outcome() is some(:drain)
 }
@@ -83,7 +80,7 @@ test "a shoe on the center line aims and knocks a coin that's under it toward it
   var fall = first_coin()
   fall.crowd[2] = Row([Thing(:shoe(:right), 1800)])
   fall = held(stepped(fall, side.rival()), only(side), 84)
-  expect places(fall, 2, :shoe(side)) == [0]
+  expect places(fall.crowd[2], :shoe(side)) == [0]
   fall.coin = Coin { step: 2 }
   expect fall.aim(side) == side
   expect fall.after(neither).coin.speed == side.sign * 78
@@ -109,7 +106,7 @@ test "with nothing pressed, or in a tie, only the trolleys move and the coin dra
     standing.tick(keys)
     expect fall.coin == standing.coin
     trolley = fall.crowd[2].things[7]
-    expect places(fall, 2, :trolley) == [-trolley.x, trolley.x]
+    expect places(fall.crowd[2], :trolley) == [-trolley.x, trolley.x]
     if trolley.heading != heading { turns.push((tick, trolley.x)) }
     for step, row in fall.crowd {
       for i, thing in row.things {
