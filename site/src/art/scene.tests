@@ -1,13 +1,13 @@
 import ../controls { Controls }
 import ../hands { neither, only, random_keys }
 import ../play { two_people }
-import ../rules/coin { Coin, Hit }
+import ../rules/coin { Coin }
 import ../rules/crowd { Gait, Seed }
 import ../rules/feet { Stance }
 import ../rules/row { Thing }
 import ../rules/side { Both, Side }
 import ./color { Color }
-import ./layout { coin_bottom, ground, screen_x }
+import ./layout { ground, screen_x }
 import ./picture { Block }
 import ./pixels { color_at, letters, look_like }
 import ./wardrobe
@@ -143,55 +143,13 @@ test "everything on the coin's step is in full view by the time that the coin co
   }
 }
 
-// A pixel of whatever the coin has hit, and the color that it should be. Treads don't steer it.
-fn evidence(coin: Coin, forward: Int, step: Int) -> (Int, Int, Color)? {
-  match try coin.hit {
-    :tread | :edge => none
-    :wall =>
-      (screen_x(coin.x) + (if coin.x < 0 { -14 } else { 16 }), coin_bottom(coin, forward) - 5, :tan)
-    :drum => (
-      screen_x(if coin.x < 0 { -15300 } else { 15300 }),
-      ground(step) + 15,
-      if coin.x < 0 { :red } else { :blue },
-    )
-    :lid => (screen_x(coin.x) + (if coin.x < 0 { 2 } else { -2 }), ground(step) + 26, :tan)
-    :thing(thing) | :bumper(thing) | :knock(thing) => match thing.kind {
-      :shoe(side) =>
-        (screen_x(thing.x) - coin.away_from(thing) * 8, ground(step) - 4, color.of_side(side))
-      :briefcase => (screen_x(thing.x) - coin.away_from(thing) * 4, ground(step) - 5, :tan)
-      :trolley => (screen_x(thing.x) - coin.away_from(thing) * 4, ground(step) - 5, :cream)
-    }
-  }
-}
-
-test "whenever the coin is steered, the frame shows what it hit" {
-  var play = Play(each(1..=3), each(Gait.all), Both { left: :tourist, right: :commuter }), turns = 0
-  while play.game.outcomes.size < 3 {
-    before = copy play.game.fall.coin
-    play.tick(neither)
-    coin = play.game.fall.coin
-    if coin.speed == before.speed or coin.step == 0 { continue }
-    (x, y, expected) =
-      evidence(coin, play.forward, before.step) else panic("the coin turned by itself")
-    picture = draw(play, :playing)
-    expect color_at(picture, x, y - play.scroll()) == expected
-    expect color_at(
-      picture,
-      screen_x(coin.x) + 1,
-      coin_bottom(coin, play.forward) - 5 - play.scroll(),
-    ) == Color.gold
-    turns += 1
-  }
-
-  expect turns > 30
-}
-
 // Checks that the frame shows the coin against what has just steered it, and says what that is.
 fn seen_to_hit(play: Play, step: Int) -> Text {
   picture = draw(play, :playing)
   (x, y) = coin_middle(play)
   tread = tread_line(play, step)
   expect [-6, -5, 4, 5].map(down => color_at(picture, x, y + down)?.letter else '.') == "kggk".bytes
+  expect color_at(picture, x + 1, y) == Color.gold
   match play.game.fall.coin.hit {
     some(:wall) => {
       expect x is 25 | 391
@@ -254,6 +212,20 @@ test "however two people play, the coin is seen to meet the whole of what steers
   }
 
   for name in ["wall", "drum", "shoe", "briefcase", "trolley", "stamp"] { expect seen.has(name) }
+}
+
+test "when the computer plays too, the coin is seen to meet the whole of what steers it" {
+  var play = Play(each(1..=3), each(Gait.all), Both { left: :tourist, right: :commuter }), turns = 0
+  while play.game.outcomes.size < 3 {
+    before = copy play.game.fall.coin
+    play.tick(neither)
+    coin = play.game.fall.coin
+    if coin.speed == before.speed or coin.step == 0 { continue }
+    _ = seen_to_hit(play, before.step)
+    turns += 1
+  }
+
+  expect turns > 30
 }
 
 test "the coin is seen to meet the lid, and then lies in the hat" {
