@@ -28,6 +28,10 @@ const tie_ms = 30.0
 // In each tick, the camera covers one part in this many of the way to where it's going.
 const camera_lag = 28
 
+// The winner's dance holds their key for the first part of each beat. These are in ticks.
+const dance_beat = 80
+const dance_hold = 36
+
 pub type Play {
   pub readonly game: Game,
   pub readonly ticks: Int = 0,
@@ -159,15 +163,17 @@ pub fn Play.tick(edit self, keys: Both<Bool>) {
   @camera += (layout.scroll_for(@game.fall.coin.step) * pixel - @camera) / camera_lag
 }
 
-// A robot's side ignores the keys, and once the match is over, the winning feet dance by
-// themselves.
+// A robot's side ignores the keys, and once the match is over, both sides do.
 fn Play.keys_in_effect(edit self, keys: Both<Bool>) -> Both<Bool> {
-  if @game.is_over() and @game.winner() is some(side) {
-    is_up = @ticks % 80 < 36
-    return Both { left: is_up and side == :left, right: is_up and side == :right }
-  }
+  if @game.is_over() and @game.winner() is some(side) { return dancing_keys(side, @ticks) }
 
   left = if edit @robots.left is some(robot) { robot.holds(@game.fall) } else { keys.left }
   right = if edit @robots.right is some(robot) { robot.holds(@game.fall) } else { keys.right }
   Both { left, right }
+}
+
+// The keys that make the winner's feet lift and stamp, over and over.
+fn dancing_keys(winner: Side, ticks: Int) -> Both<Bool> {
+  is_held = ticks % dance_beat < dance_hold
+  Both { left: is_held and winner == :left, right: is_held and winner == :right }
 }

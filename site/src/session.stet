@@ -1,6 +1,6 @@
 // The page's state: which screen it's on, the match that it's showing, and what's being held.
-import ./art/scene { Phase }
 import ./controls { Controls, Grip }
+import ./phase { Phase }
 import ./play { Play }
 import ./rules/crowd { Gait, Seed }
 import ./rules/robot { Skill }

@@ -1,4 +1,5 @@
 // Puts a whole frame together, from back to front.
+import ../phase { Phase }
 import ../play { Play }
 import ../rules/game { rest_ticks }
 import ../rules/side { Both }
@@ -11,8 +12,6 @@ import ./picture { Picture }
 import ./signs
 import ./station
 import ./throng
-
-pub type Phase = title | playing | paused | finished
 
 // `is_shrunk` says that the canvas is shown at less than its own size.
 pub fn draw(play: Play, phase: Phase, is_shrunk: Bool = false) -> Picture {

@@ -12,6 +12,17 @@ import ./throng { wobble_age }
 const meter_width = 72
 const banner_height = 56
 
+// These are the lines that a banner's top can be on.
+const high_top = 22     // This is just under the scoreboard, and above a coin on the top landing.
+const landed_top = 84   // This is over the last steps, and above a coin that has landed.
+const middle_top = 106  // This is below a coin that's high on the screen, and above the hats.
+const low_top = 190     // This is near the bottom, below the step that the camera follows.
+
+// The pause's banner keeps this far above the coin's line and the hats', since neither rises that
+// much, and this far below the coin's.
+const room_above = 16
+const room_below = 4
+
 pub fn draw_scoreboard(edit picture: Picture, game: Game) {
   picture.fill(0, 0, screen_width, 16, :ink)
   for side in Side.all {
@@ -46,9 +57,9 @@ fn draw_balance(edit picture: Picture, side: Side, foot: Foot) {
 pub fn draw_remark(edit picture: Picture, game: Game) {
   remark = commentary.remark(game) else return
   match game.fall.coin.outcome() {
-    none => draw_banner(edit picture, remark, 22, :gold)
-    some(:drain | :stuck) => draw_banner(edit picture, remark, 84, :cream)
-    some(:hat(side)) => draw_banner(edit picture, remark, 84, color.of_side(side))
+    none => draw_banner(edit picture, remark, high_top, :gold)
+    some(:drain | :stuck) => draw_banner(edit picture, remark, landed_top, :cream)
+    some(:hat(side)) => draw_banner(edit picture, remark, landed_top, color.of_side(side))
   }
 }
 
@@ -59,15 +70,16 @@ pub fn draw_pause(edit picture: Picture, game: Game, coin_line: Int, brim_line: 
   draw_banner(edit picture, remark, pause_top(coin_line, brim_line), :cream)
 }
 
-// The banner is low on the screen, unless the coin or the hats are there. It then goes at the top,
-// or in the middle if the coin is at the top. Neither the coin nor a hat rises 16 above its line.
+// The banner is low on the screen, unless the coin or the hats are there. It then goes high up,
+// or in the middle if the coin is up there.
 fn pause_top(coin_line: Int, brim_line: Int) -> Int {
-  for top in [190, 22] {
-    is_clear_of_coin = top >= coin_line + 4 or top + banner_height <= coin_line - 16
-    if is_clear_of_coin and top + banner_height <= brim_line - 16 { return top }
+  for top in [low_top, high_top] {
+    bottom = top + banner_height
+    is_clear_of_coin = top >= coin_line + room_below or bottom <= coin_line - room_above
+    if is_clear_of_coin and bottom <= brim_line - room_above { return top }
   }
 
-  106
+  middle_top
 }
 
 fn draw_banner(edit picture: Picture, remark: Remark, top: Int, shade: Color) {
