@@ -1,13 +1,11 @@
-// Draws the coin.
+// Draws coins: the one in play, the one that has just landed, and those that the hats have won.
 import ../rules/coin { Coin, Outcome }
 import ../rules/stairs { coin_radius, pixel }
-import ../rules/game { Fall, Game, coins_to_win }
-import ../rules/side { Both, Side }
-import ./color
+import ../rules/game { Game, coins_to_win }
+import ../rules/side { Side }
 import ./concourse { brim, hat_x }
-import ./layout { coin_bottom, ground, screen_x }
+import ./layout { coin_bottom, screen_x }
 import ./picture { Picture, middle }
-import ./sprite { Sprite }
 
 pub const radius = coin_radius / pixel
 
@@ -21,22 +19,8 @@ const hat_places: [Int; coins_to_win] = [0, 15, -15]
 const hat_depth = 4
 const drain_depth = 15
 
-const arrow = Sprite("""
-  .....ccc......
-  .....ckcc.....
-  .....ckkcc....
-  cccccckXkcc...
-  ckkkkkkXXkcc..
-  ckXXXXXXXXkcc.
-  ckXXXXXXXXXkcc
-  ckXXXXXXXXXkcc
-  ckXXXXXXXXkcc.
-  ckkkkkkXXkcc..
-  cccccckXkcc...
-  .....ckkcc....
-  .....ckcc.....
-  .....ccc......
-  """)
+// A coin that lands at the drain's edge slides to within this of its middle, clear of the brims.
+const drain_room = 16
 
 // Draws a coin around `x` and `y`, where `turn` is how far it has spun.
 pub fn draw_face(edit picture: Picture, x: Int, y: Int, turn: Int = 0) {
@@ -51,23 +35,10 @@ pub fn draw_coin(edit picture: Picture, coin: Coin, forward: Int, ticks: Int) {
   draw_face(edit picture, screen_x(coin.x), coin_bottom(coin, forward) - radius, turn: ticks / 5)
 }
 
-// While lifted feet could reach the coin, an arrow shows whose hat a stamp would send it toward.
-pub fn draw_aim(edit picture: Picture, fall: Fall) {
-  lifter = fall.feet.lifted() else return
-  toward = fall.aim(lifter) else return
-  picture.stand(
-    arrow,
-    screen_x(fall.coin.x) + toward.sign * 4,
-    ground(fall.coin.step) + 17,
-    tint: color.of_side(toward),
-    is_flipped: toward == :left,
-  )
-}
-
 // Where the coin with this number lies in its hat, counting from 1.
 fn place_in_hat(side: Side, number: Int) -> Int { hat_x(side) + side.sign * hat_places[number - 1] }
 
-// Each hat shows the coins that it has won. One that has just landed is left to `draw_sinking`.
+// Each hat shows the coins that it has won. One that has just landed is left to `draw_landed`.
 pub fn draw_takings(edit picture: Picture, game: Game) {
   for side in Side.all {
     sinking = if game.fall.coin.outcome() == Outcome.hat(side) { 1 } else { 0 }
@@ -77,16 +48,29 @@ pub fn draw_takings(edit picture: Picture, game: Game) {
   }
 }
 
-// Once it has landed, the coin slides off any brim, and sinks to its place in a hat, or out of
-// sight in the drain. One that's stuck on the lid stays there.
-pub fn draw_sinking(edit picture: Picture, coin: Coin, scores: Both<Int>, ticks: Int) {
-  start = screen_x(coin.x)
-  (goal, depth) = match coin.outcome() {
-    some(:hat(side)) => (place_in_hat(side, scores.of(side)), hat_depth)
-    some(:stuck) => (start, 0)
-    else => (start.clamp(middle - 16, middle + 16), drain_depth)
+// Draws the coin that has just landed, if there is one.
+pub fn draw_landed(edit picture: Picture, game: Game) {
+  (x, ticks) = (screen_x(game.fall.coin.x), game.rested)
+  match game.fall.coin.outcome() {
+    some(:hat(side)) => draw_into_hat(edit picture, x, side, game.score(side), ticks)
+    some(:drain) => draw_into_drain(edit picture, x, ticks)
+    some(:stuck) => draw_face(edit picture, x, brim - radius)
+    none => {}
   }
+}
 
+// `number` says which of the hat's coins this is.
+fn draw_into_hat(edit picture: Picture, start: Int, side: Side, number: Int, ticks: Int) {
+  draw_sinking(edit picture, start, place_in_hat(side, number), hat_depth, ticks)
+}
+
+fn draw_into_drain(edit picture: Picture, start: Int, ticks: Int) {
+  goal = start.clamp(middle - drain_room, middle + drain_room)
+  draw_sinking(edit picture, start, goal, drain_depth, ticks)
+}
+
+// Draws a coin that landed at `start` this many ticks ago, as it slides to `goal` and sinks there.
+fn draw_sinking(edit picture: Picture, start: Int, goal: Int, depth: Int, ticks: Int) {
   x = start + (goal - start).clamp(-2 * ticks, 2 * ticks)
   draw_sunk(edit picture, x, min(ticks / 2, depth), if ticks / 2 < depth { ticks / 3 } else { 0 })
 }

@@ -2,7 +2,7 @@
 import ../phase { Phase }
 import ../play { Play }
 import ../rules/game { rest_ticks }
-import ../rules/side { Both }
+import ./aim
 import ./color
 import ./concourse { brim, draw_concourse }
 import ./effects { draw_confetti }
@@ -43,14 +43,13 @@ fn draw_world(play: Play) -> Picture {
 
   // These come after the legs and the effects, so that neither can hide what the coin hits.
   throng.draw_shoes_and_cases(edit picture, play.game.fall)
-  money.draw_aim(edit picture, play.game.fall)
+  aim.draw_arrow(edit picture, play.game.fall)
   money.draw_takings(edit picture, play.game)
   coin = play.game.fall.coin
   if coin.outcome() is none {
     money.draw_coin(edit picture, coin, play.forward, play.ticks)
   } else {
-    scores = Both { left: play.game.score(:left), right: play.game.score(:right) }
-    money.draw_sinking(edit picture, coin, scores, play.game.rested)
+    money.draw_landed(edit picture, play.game)
   }
 
   picture.scroll = 0

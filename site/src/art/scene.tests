@@ -341,7 +341,7 @@ test "an arrow shows where a stamp would send the coin, only while feet are up a
   for _ in 0..280 { play.tick(neither) }
   tip = 208 + side.sign * 7
   var arrow = Picture {}
-  money.draw_aim(edit arrow, play.game.fall)
+  aim.draw_arrow(edit arrow, play.game.fall)
   expect arrow.blocks.is_empty()
   for _ in 0..20 { play.tick(only(side)) }
   expect color_at(draw(play, :playing), tip, ground(1) + 10 - play.scroll()) == color.of_side(side)
@@ -366,7 +366,7 @@ test "an arrow points where the stamp then sends the coin, in that hat's color, 
       :shoe(lifter) = shoe.kind else continue
       toward: Side = if knocked.speed < 0 { :left } else { :right }
       var arrow = Picture { scroll: play.scroll() }
-      money.draw_aim(edit arrow, fall)
+      aim.draw_arrow(edit arrow, fall)
       tip = coin_middle(play).0 + toward.sign * 7
       expect color_at(arrow, tip, tread_line(play, fall.coin.step) + 10) == color.of_side(toward)
       seen.add((lifter, toward))
