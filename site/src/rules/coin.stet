@@ -10,12 +10,12 @@ pub const gravity = 4
 const rebound_speed = 42
 const bumper_speed = 66
 const weakest_knock = 30
-const drum_speed = 100
+const spring_speed = 100  // A drum and the lid both spring the coin into a hat.
 
 // These are upward speeds.
 const edge_hop = 60
 const knock_hop = 110
-const drum_hop = 140
+const spring_hop = 140
 const least_bounce = 40
 
 // A stamp gains force until the feet have been up this long.
@@ -132,25 +132,23 @@ fn Coin.bounced_off(self, thing: Thing, feet: Feet, last_height: Int) -> Coin? {
   if @speed * away > 0 { none } else { Coin { ..self, hit, speed } }
 }
 
-fn Coin.on_the_ground(self) -> Coin {
-  if @step == concourse and @x.abs() > hat_edge {
-    return Coin {
-      ..self,
-      hit: :drum,
-      speed: if @x < 0 { drum_speed } else { -drum_speed },
-      rise: drum_hop,
-    }
+// The coin as it comes off a drum or the lid, going left if `toward` is negative.
+fn Coin.sprung(self, hit: Hit, toward: Int) -> Coin {
+  Coin {
+    ..self,
+    hit,
+    speed: if toward < 0 { -spring_speed } else { spring_speed },
+    rise: spring_hop,
   }
+}
+
+fn Coin.on_the_ground(self) -> Coin {
+  if @step == concourse and @x.abs() > hat_edge { return @sprung(:drum, -@x) }
 
   // The lid sends it toward the nearer hat, or from dead center, on the way that it was going.
   toward = if @x == 0 { @speed } else { @x }
   if @step == concourse and @has_lid and @x.abs() < drain_edge and toward != 0 {
-    return Coin {
-      ..self,
-      hit: :lid,
-      speed: if toward < 0 { -drum_speed } else { drum_speed },
-      rise: drum_hop,
-    }
+    return @sprung(:lid, toward)
   }
 
   Coin { ..self, hit: :tread, rise: @rebound() }
@@ -244,8 +242,8 @@ pub fn Coin.next(self, row: Row, feet: Feet, stamp: Stamp?) -> Coin {
   }
 
   claim if result.hit is some(:lid) {
-    result.speed.abs() == drum_speed
-      and result.rise == drum_hop
+    result.speed.abs() == spring_speed
+      and result.rise == spring_hop
       and (if result.x == 0 { @speed } else { result.x }) * result.speed > 0
   }
 

@@ -15,6 +15,11 @@ pub const rest_ticks = 240
 // One coin's trip down the stairs.
 pub data Fall { gait: Gait, crowd: Crowd, feet: Feet = Feet(), coin: Coin = Coin {} }
 
+// The start of a match's coin, where the first is number 0.
+fn starting_fall(seed: Seed, coin_number: Int, gait: Gait, has_lid: Bool = false) -> Fall {
+  Fall { gait, crowd: crowd.gather(seed, coin_number, gait), coin: Coin { has_lid } }
+}
+
 pub fn Fall.row(self) -> read Row { @crowd[@coin.step] }
 
 pub fn Fall.is_slow(self) -> Bool { @coin.step >= first_slow_step and @coin.outcome() is none }
@@ -105,7 +110,7 @@ pub fn Game.new(seed: Seed, gait: Gait) -> Game {
   claim result.fall == Fall { gait, crowd: crowd.gather(seed, 0, gait) }
   claim result.seed == seed and result.outcomes.is_empty()
 
-  Game { seed, fall: Fall { gait, crowd: crowd.gather(seed, 0, gait) } }
+  Game { seed, fall: starting_fall(seed, 0, gait) }
 }
 
 pub fn Game.score(self, side: Side) -> Int { coins_in(@outcomes, side) }
@@ -175,12 +180,8 @@ fn Game.rest(edit self) {
 
   @rested += 1
   if @rested >= rest_ticks and @winner() is none {
-    @fall = Fall {
-      gait: @fall.gait,
-      crowd: crowd.gather(@seed, @outcomes.size, @fall.gait),
-      coin: Coin { has_lid: @fall.coin.outcome() == Outcome.drain },
-    }
-
+    was_drained = @fall.coin.outcome() == Outcome.drain
+    @fall = starting_fall(@seed, @outcomes.size, @fall.gait, has_lid: was_drained)
     @rested = 0
   }
 }
