@@ -139,14 +139,10 @@ pub proof fn each_tick_is_fair(one: Fall, other: Fall, keys: Both<Bool>) {
   )
 }
 
-spec fn leads_to(before: Fall, keys: Both<Bool>, after: Fall) -> Bool {
-  before.after(keys) returns _ and before.after(keys) == after
-}
-
 // Whether `one` is a coin's fall from the top, tick by tick, when these keys are held, and `other`
 // is its fall through the same crowd when the players trade keys. Every crowd starts as its own
 // mirror image.
-spec fn are_traded(
+spec fn are_traded_falls(
   gait: Gait,
   crowd: Crowd,
   has_lid: Bool,
@@ -160,10 +156,13 @@ spec fn are_traded(
     and one[0] == Fall { gait, crowd, coin: Coin { has_lid } }
     and other[0] == Fall { gait, crowd, coin: Coin { has_lid } }
     and every i in 0..keys.size {
-      leads_to(one[i], keys[i], one[i + 1]) and leads_to(other[i], keys[i].swapped(), other[i + 1])
+      one[i].leads_to(keys[i], one[i + 1]) and other[i].leads_to(keys[i].swapped(), other[i + 1])
     }
 }
 
+// This adds to `each_match_is_fair` in fair_play.stet, which covers only the crowds that a number
+// gathers, in the order that a match meets them. Here a single coin is fair in any crowd that's its
+// own mirror image, with the lid or without it.
 pub proof fn each_crowd_is_fair(
   gait: Gait,
   crowd: Crowd,
@@ -173,7 +172,7 @@ pub proof fn each_crowd_is_fair(
   other: [Fall],
   tick: Int,
 ) {
-  require are_traded(gait, crowd, has_lid, keys, one, other) and 0 <= tick <= keys.size
+  require are_traded_falls(gait, crowd, has_lid, keys, one, other) and 0 <= tick <= keys.size
   claim are_mirrored(one[tick], other[tick])
   claim every side: Side {
     (one[tick].coin.outcome() == Outcome.hat(side))

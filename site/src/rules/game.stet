@@ -84,6 +84,11 @@ pub fn Fall.after(self, keys: Both<Bool>) -> Fall {
   next
 }
 
+// Whether a tick with these keys takes this fall to `next`.
+pub spec fn Fall.leads_to(self, keys: Both<Bool>, next: Fall) -> Bool {
+  @after(keys) returns _ and @after(keys) == next
+}
+
 pub type Game {
   pub readonly seed: Seed,
   pub readonly fall: Fall,

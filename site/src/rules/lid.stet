@@ -16,24 +16,31 @@ pub proof fn the_lid_changes_nothing_else(open: Fall, keys: Both<Bool>) {
   }
 }
 
-// A bounce off the lid lasts this many ticks.
-const flight_ticks = 71
+// These are coin.stet's `spring_speed`, `spring_hop` and `gravity`. They're written out again so
+// that a change to the bounce there fails this proof, and doesn't change it.
+const speed_off_lid = 100
+const rise_off_lid = 140
+const pull = 4
 
-spec fn leads_to(before: Fall, keys: Both<Bool>, after: Fall) -> Bool {
-  before.after(keys) returns _ and before.after(keys) == after
-}
+// The coin's rise goes from 140 down to -140, by 4 in each tick, so it lands after 71 ticks. That
+// takes it 71 pixels, which from anywhere on the lid is in a hat.
+const flight_ticks = 2 * rise_off_lid / pull + 1
+
+// This is the sum of its rises so far, which is 140 + 136 + 132 and so on.
+spec fn height_after(ticks: Int) -> Int { pull / 2 * ticks * (flight_ticks - ticks) }
 
 // Whether the coin is where this many ticks of free flight would take it, from `start` on the lid.
 spec fn has_flown(coin: Coin, start: Coin, ticks: Int) -> Bool {
   start.x.abs() < drain_edge
-    and start.speed.abs() == 100
+    and start.speed.abs() == speed_off_lid
     and start.x * start.speed >= 0
     and coin.step == concourse
     and coin.has_lid
-    and coin.x == start.x + (if start.speed < 0 { -100 * ticks } else { 100 * ticks })
+    and coin.x
+      == start.x + (if start.speed < 0 { -speed_off_lid * ticks } else { speed_off_lid * ticks })
     and coin.speed == start.speed
-    and coin.height == 2 * ticks * (flight_ticks - ticks)
-    and (ticks == flight_ticks or coin.rise == 140 - 4 * ticks)
+    and coin.height == height_after(ticks)
+    and (ticks == flight_ticks or coin.rise == rise_off_lid - pull * ticks)
 }
 
 proof fn it_flies_on(coin: Coin, start: Coin, ticks: Int, row: Row, feet: Feet, stamp: Stamp?) {
@@ -49,7 +56,7 @@ spec fn starts_with_a_bounce(falls: [Fall], keys: [Both<Bool>]) -> Bool {
     and keys.size > 0
     and falls[0].crowd[concourse].things.is_empty()
     and falls[1].coin.hit is some(:lid)
-    and every i in 0..keys.size { leads_to(falls[i], keys[i], falls[i + 1]) }
+    and every i in 0..keys.size { falls[i].leads_to(keys[i], falls[i + 1]) }
 }
 
 proof fn the_flight_is_free(falls: [Fall], keys: [Both<Bool>], ticks: Int) {
@@ -58,7 +65,7 @@ proof fn the_flight_is_free(falls: [Fall], keys: [Both<Bool>], ticks: Int) {
   claim has_flown(falls[ticks + 1].coin, falls[1].coin, ticks)
 
   (before, after) = (falls[ticks], falls[ticks + 1])
-  prove leads_to(before, keys[ticks], after)
+  prove before.leads_to(keys[ticks], after)
   if ticks > 0 {
     the_flight_is_free(falls, keys, ticks - 1)
     prove after.crowd[concourse].things.is_empty()
