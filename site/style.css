@@ -39,14 +39,6 @@ main.playing {
   scale: calc(1 / var(--view-zoom));
 }
 
-/* Once a browser takes one finger for a swipe or a selection, it may stop reporting the others. */
-html:has(.playing) {
-  overscroll-behavior: none;
-  touch-action: none;
-  -webkit-user-select: none;
-  user-select: none;
-}
-
 .left { --side: var(--red) }
 .right { --side: var(--blue) }
 
@@ -134,9 +126,6 @@ canvas {
   padding: 0 1rem;
   border: 3px solid var(--side);
   cursor: pointer;
-  touch-action: none;
-  -webkit-user-select: none;
-  user-select: none;
 }
 
 .pad.right { flex-direction: row-reverse; text-align: right }

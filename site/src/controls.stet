@@ -1,7 +1,8 @@
 // Which sides are being held, by whatever keys and fingers are down.
 import ./rules/side { Both, Side }
 
-// A key goes by its place on the keyboard, which Shift can't change while it's held.
+// A key goes by its place on the keyboard, which Shift can't change while it's held. One finger
+// is usually two grips, a pointer and a touch, and `Holdable` in fingers.stet says why.
 pub type Grip = key(code: Text) | pointer(id: Int) | touch(id: Int)
 
 const no_changes = Both<Size> { left: 0, right: 0 }

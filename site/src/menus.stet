@@ -1,5 +1,6 @@
 // What's under the canvas on each screen.
 import icons { Icon }
+import ./fingers { Tappable }
 import ./pads { Pad }
 import ./rules/crowd { Gait, Seed }
 import ./rules/robot { Skill }
@@ -59,37 +60,17 @@ pub view InMatch() {
 }
 
 view Playing() {
-  <Tool class="icon" aria-label="Pause" on.press={session.pause()}>
+  <Tappable class="icon" aria-label="Pause" on.press={session.pause()}>
     <Icon name={icons.pause}/>
-  </Tool>
-  <Tool class="icon" aria-label="Mute" aria-pressed={sound.is_muted} on.press={sound.toggle()}>
+  </Tappable>
+  <Tappable class="icon" aria-label="Mute" aria-pressed={sound.is_muted} on.press={sound.toggle()}>
     <Icon name={if sound.is_muted { icons.volume_x } else { icons.volume_2 }}/>
-  </Tool>
+  </Tappable>
 }
 
 view Paused() {
-  <Tool class="primary" autofocus on.press={session.resume()}>"Carry on"</Tool>
-  <Tool on.press={session.quit()}>"Give up"</Tool>
-}
-
-// A button that works while a pad is held. A browser makes no click of a touch while another finger
-// is down, so this goes by the end of the touch, and prevents any click that would follow it.
-view Tool(children: view(), on.press, ...button) {
-  var was_lifted_here = false
-
-  <button
-    ...
-    on.click={on.press()}
-    on.pointerdown={@was_lifted_here = false}
-    on.pointerup={@was_lifted_here = 0.0 <= event.x < event.width and 0.0 <= event.y < event.height}
-    on.touchend={
-      if not @was_lifted_here { return }
-      event.prevent_default()
-      on.press()
-    }
-  >
-    children()
-  </button>
+  <Tappable class="primary" autofocus on.press={session.resume()}>"Carry on"</Tappable>
+  <Tappable on.press={session.quit()}>"Give up"</Tappable>
 }
 
 pub view Finished() {

@@ -5,7 +5,7 @@ import ../viewport { Viewport }
 import ./helpers/devices { FakeSpeaker, FakeViewport }
 import ./helpers/playing { open_touch_screen, start_match }
 import ./helpers/results { play_to_last_coin, wait_for_result }
-import ./helpers/touching { middle, tap_with_second_finger, touch }
+import ./helpers/touching { middle, slide, tap_with_second_finger, touch }
 
 with test_tabs, Speaker = FakeSpeaker {}, Viewport = FakeViewport {}
 
@@ -24,6 +24,20 @@ test "each of a match's buttons acts just once for a tap, whether or not a pad i
   }
 
   expect tab.is_focused("Drop the coin") and tab.attribute("Friend", "aria-pressed") == "true"
+}
+
+test "a finger that has rested since the pause and then slides doesn't block Pause" {
+  set_time_limit(120s)
+  tab = open_touch_screen(390, 664)
+  tab.tap("Drop the coin")
+  tab.press("escape")
+  (x, y) = middle(tab, css("canvas"))
+  touch(tab, (x, y), 1)
+  tab.press("escape")
+  wait(100ms)
+  slide(tab, (x, y - 80.0), 1)
+  tap_with_second_finger(tab, "Pause")
+  expect tab.is_visible("Carry on")
 }
 
 test "a finger that slides off Give up doesn't give up" {
