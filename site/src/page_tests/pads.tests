@@ -64,6 +64,19 @@ test "a finger that stays on its pad through a pause keeps its feet up, and stam
   expect advice(tab).find("Stamp!") == lifted.find("Let go to stamp")
 }
 
+test "in a pause, a swipe scrolls the page unless it starts on a pad" {
+  set_time_limit(120s)
+  (place, is_scrolled) = each((".pad.left", false), ("canvas", true))
+  tab = open_touch_screen(390, 664)
+  tab.tap("Drop the coin")
+  tab.press("escape")
+  (x, y) = middle(tab, css(place))
+  touch(tab, (x, y), 1)
+  slide(tab, (x, y - 80.0), 1)
+  wait(100ms)
+  expect (scrolled(tab) > 0.0) == is_scrolled
+}
+
 test "a finger that slides on Pause, on the staircase or onto a pad doesn't block the other pad" {
   set_time_limit(120s)
   (width, height) = each((844, 390), (390, 844), (1024, 768))
