@@ -67,6 +67,18 @@ test "a laptop, an upright phone and a phone on its side each keep their own lay
     (390, 844, [0.0, 0.0, 390.0, 247.0], [10.0, 257.0, 147.0, 252.0]),
     (844, 390, [152.0, 0.0, 538.0, 341.0], [6.0, 6.0, 122.0, 377.0]),
     (568, 320, [90.0, 0.0, 386.0, 245.0], [6.0, 6.0, 82.0, 281.0]),
+
+    // Each pair of these is on either side of a line between two layouts.
+    (601, 600, [0.0, 0.0, 601.0, 381.0], [0.0, 391.0, 242.0, 80.0]),
+    (600, 600, [41.0, 0.0, 516.0, 327.0], [51.0, 337.0, 210.0, 252.0]),
+    (700, 481, [49.0, 0.0, 600.0, 380.0], [49.0, 390.0, 242.0, 80.0]),
+    (700, 480, [112.0, 0.0, 476.0, 302.0], [6.0, 6.0, 101.0, 338.0]),
+    (400, 481, [35.0, 0.0, 329.0, 208.0], [45.0, 218.0, 116.0, 252.0]),
+    (400, 480, [0.0, 0.0, 400.0, 253.0], [4.0, 257.0, 158.0, 218.0]),
+    (541, 400, [86.0, 0.0, 367.0, 233.0], [6.0, 6.0, 78.0, 269.0]),
+    (540, 400, [49.0, 0.0, 441.0, 279.0], [4.0, 283.0, 228.0, 112.0]),
+    (507, 300, [81.0, 0.0, 344.0, 218.0], [6.0, 6.0, 73.0, 254.0]),
+    (506, 300, [111.0, 0.0, 283.0, 179.0], [4.0, 183.0, 211.0, 112.0]),
   ] {
     tab.resize(width, height)
     expect whole_pixels(tab.bounding_box(css("canvas"))) == canvas
