@@ -16,7 +16,6 @@
   --radius: 0px;
   --font-sans: ui-monospace, Menlo, Consolas, "DejaVu Sans Mono", monospace;
   --font-heading: var(--font-sans);
-  --deck-height: 6.25rem;
 }
 
 html,
@@ -42,11 +41,13 @@ main.playing {
 .left { --side: var(--red) }
 .right { --side: var(--blue) }
 
-/* The canvas is as large as it can be while the deck still fits under it, even if the deck wraps. */
+/* The canvas is as large as it can be while the deck still fits under it, even if the deck wraps.
+   Each layout, at the end of this file, sets --deck-height. */
 .cabinet {
+  --fitted-width: calc((100svh - var(--deck-height)) * 416 / 264);
+
   display: flex;
   flex-direction: column;
-  width: min(100%, (100svh - var(--deck-height)) * 416 / 264);
   max-height: 100svh;
   margin-inline: auto;
 }
@@ -67,7 +68,6 @@ canvas {
   gap: 0.75rem 1rem;
   max-width: none;
   min-height: var(--deck-height);
-  padding: 0.625rem 0;
 }
 
 .deck button,
@@ -123,13 +123,11 @@ canvas {
   align-items: center;
   gap: 1rem;
   min-width: 0;
-  padding: 0 1rem;
   border: 3px solid var(--side);
   cursor: pointer;
 }
 
-.pad.right { flex-direction: row-reverse; text-align: right }
-.pad strong { display: block; color: var(--side); font-size: 1.2rem; text-transform: uppercase }
+.pad strong { display: block; color: var(--side); text-transform: uppercase }
 
 .pad kbd {
   display: grid;
@@ -163,65 +161,87 @@ canvas {
 .guide dt { color: var(--cream) }
 .guide kbd kbd { border: 0; background: var(--dusk); color: var(--cream) }
 
-/* On an upright phone, or in a small and squarish window, the pads take the room under the canvas. */
-@media (orientation: portrait), (height <= 480px) and (width <= 540px) and (aspect-ratio <= 540 / 320) {
-  :root { --deck-height: 17rem }
+/* The layouts. A window gets just one, which is the last here that it matches. Each has a block of
+   its own below, where `(width > 0)` is there only because a query needs a condition.
 
-  .deck { align-content: center; padding: 0.625rem }
-  .pads { align-content: stretch }
-  .tools { grid-auto-columns: 3.5rem; gap: 0.625rem }
-  .deck .tools button { height: 3.5rem }
-  .choice button { padding-inline: 0.5rem; font-size: 0.75rem }
+   - 480 is more than the height of any phone on its side. Below it, a tall deck would leave no room
+     for the canvas.
+   - 540 is about where a pad beside the canvas gets too narrow for "Helpless!" or "Commuter".
+   - 540 / 320 carries that line on below 320 high. A window that's flatter keeps its pads at the
+     sides, since they'd squeeze out the canvas if they were under it. */
+main { container: wide / inline-size }
 
-  .pad, .pad.right { flex-direction: column; justify-content: center; padding: 0.25rem; text-align: center }
-  .pad strong { font-size: 1rem }
+@media (orientation: portrait) {
+  main { container-name: upright stacked }
+}
+
+@media (height <= 480px) {
+  main { container-name: sideways stacked }
+}
+
+@media (height <= 480px) and (width <= 540px) and (aspect-ratio <= 540 / 320) {
+  main { container-name: squarish stacked }
+}
+
+/* In all but the wide layout, a pad has its key above its words. */
+@container stacked (width > 0) {
+  .pad { flex-direction: column; justify-content: center; padding: 0.25rem; text-align: center }
   .advice { display: block; min-height: 2lh; font-size: 0.8rem }
 }
 
-/* In that small window, the deck is as wide as the window, and no taller than a pad needs. */
-@media (height <= 480px) and (width <= 540px) and (aspect-ratio <= 540 / 320) {
-  :root { --deck-height: 7.5rem }
+/* On a laptop, the pads are a low strip under the canvas, with each key beside its words. */
+@container wide (width > 0) {
+  .cabinet { --deck-height: 6.25rem; width: min(100%, var(--fitted-width)) }
+  .deck { padding: 0.625rem 0 }
+  .pad { padding: 0 1rem }
+  .pad.right { flex-direction: row-reverse; text-align: right }
+  .pad strong { font-size: 1.2rem }
+}
 
-  .cabinet { align-items: center; width: 100% }
+/* On an upright phone, they're tall, and take the room under the canvas. */
+@container upright (width > 0) {
+  .cabinet { --deck-height: 17rem; width: min(100%, var(--fitted-width)) }
+  .deck { padding: 0.625rem }
+  .deck:not(.pads) { align-content: center }
+  .choice button { padding-inline: 0.5rem; font-size: 0.75rem }
+  .tools { grid-auto-columns: 3.5rem; gap: 0.625rem }
+  .deck .tools button { height: 3.5rem }
+  .pad strong { font-size: 1rem }
+}
+
+/* On a phone that's on its side, there's a pad under each thumb, on either side of the canvas. */
+@container sideways (width > 0) {
+  .cabinet { --deck-height: 4.75rem; position: relative; align-items: center }
+  .cabinet:has(.pads) { --deck-height: 3rem }
+  canvas { width: min(68%, var(--fitted-width)) }
+  .deck { padding: 0.25rem }
+  .choice button { padding-inline: 0.5rem }
+  .tools { grid-auto-flow: column }
+  .pad { position: absolute; inset-block: 0.375rem; width: 14.5% }
+  .pad.left { left: 0.375rem }
+  .pad.right { right: 0.375rem }
+  .pad strong { font-size: 0.9rem }
+}
+
+/* In a small, squarish window, the deck is as wide as the window, and has the height that's left. */
+@container squarish (width > 0) {
+  .cabinet { --deck-height: 7.5rem; align-items: center }
   .cabinet:has(.pads) { height: 100svh }
-  canvas { width: min(100%, (100svh - var(--deck-height)) * 416 / 264) }
+  canvas { width: min(100%, var(--fitted-width)) }
   .deck { width: 100%; padding: 0.25rem }
+  .deck:not(.pads) { align-content: center }
+  .choice button { padding-inline: 0.5rem; font-size: 0.75rem }
   .pads { flex-grow: 1 }
+  .tools { grid-auto-columns: 3.5rem; gap: 0.625rem }
   .deck .tools button { height: 3rem }
   .pad { gap: 0.25rem }
   .pad kbd { width: 2rem; height: 2rem; font-size: 1.1rem }
   .pad strong { font-size: 0.875rem }
 }
 
-/* On a phone that's on its side, there's a pad under each thumb. */
-@media (height <= 480px) and ((width > 540px) or (aspect-ratio > 540 / 320)) {
-  :root { --deck-height: 4.75rem }
-
-  .cabinet { position: relative; align-items: center; width: 100% }
-  canvas { width: min(68%, (100svh - var(--deck-height)) * 416 / 264) }
-  .deck { padding: 0.25rem }
-  .tools { grid-auto-flow: column }
-  .choice button { padding-inline: 0.5rem }
-
-  .pad, .pad.right {
-    position: absolute;
-    inset-block: 0.375rem;
-    flex-direction: column;
-    justify-content: center;
-    width: 14.5%;
-    padding: 0.25rem;
-    text-align: center;
-  }
-
-  .pad.left { left: 0.375rem }
-  .pad.right { right: 0.375rem }
-  .pad strong { font-size: 0.9rem }
-  .advice { display: block; min-height: 2lh; font-size: 0.8rem }
-  .cabinet:has(.pads) { --deck-height: 3rem }
-}
-
-/* A window that's both low and narrow has no room for a third row of choices. */
-@media (orientation: landscape) and (max-width: 480px) {
+/* This is on top of the sideways or the squarish layout, and only for the first screen. A window
+   that's both low and narrow has no room for a third row of choices, so they're squeezed into two. */
+@media (orientation: landscape) and (width <= 480px) {
   .setup { column-gap: 0.375rem }
   .choice button { padding-inline: 0.25rem; font-size: 0.75rem }
   .deck.setup button.primary { width: 4.5rem; padding: 0; font-size: 0.875rem; line-height: 1.1; white-space: normal }
