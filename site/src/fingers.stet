@@ -9,8 +9,8 @@
 // 3. It clicks whatever is under a finger as it lifts, which may have appeared since it came down.
 //    So `keep_strays_from_buttons` stops those clicks, on every screen.
 //
-// Some guards overlap, but none is spare. The styles are the ones to try on a real phone, since
-// headless Chromium neither zooms for a double tap nor selects for a long press.
+// Some guards overlap, but none is spare, since each covers something that the others don't. No
+// test sees the page's styles in play, which are for a real phone's double tap and long press.
 import browser
 import ./controls { Grip }
 import ./rules/side { Side }
